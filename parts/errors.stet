@@ -1,0 +1,28 @@
+// Why a type was refused, and where.
+part of layout
+
+// `path` has the names that lead from the outermost type to the one that's at fault.
+pub data Error { path: List<Text>, problem: Problem }
+
+pub type Problem = invalid_alignment(Int) | negative_size(Int) | duplicate_name(Text) | too_large
+
+Error is Shown {
+  fn text(self) -> Text {
+    reason = match @problem {
+      :invalid_alignment(alignment) => "the alignment {alignment} isn't a power of two"
+      :negative_size(size) => "the size {size} is negative"
+      :duplicate_name(name) => "the name \"{name}\" is used twice"
+      :too_large => "the type is too large"
+    }
+
+    if @path.is_empty() { reason } else { "{@path.join(".")}: {reason}" }
+  }
+}
+
+fn refusal(take problem: Problem) -> Error { Error { path: [], problem } }
+
+// The same error, as it's seen from the type that has this member.
+fn Error.inside(take self, name: Str) -> Error {
+  @path.insert(0, name)
+  self
+}

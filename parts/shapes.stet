@@ -1,0 +1,50 @@
+// What a layout is, and what's true of every one.
+part of layout
+
+// Where the parts of a type sit. A value has to start at a multiple of `alignment`. Copying a
+// Layout is cheap, since its parts are shared.
+pub type Layout {
+  pub readonly size: ByteCount,
+  pub readonly alignment: Alignment,
+  pub readonly shape: Frozen<Shape>,
+}
+  // A record's fields are aligned, lie inside it and don't overlap.
+  claim if @shape is :record(fields) { is_sound_record(@size, @alignment, fields) }
+
+pub type Shape =
+  | primitive
+  // The fields are listed in the order in which they were declared.
+  | record(List<Field>)
+
+// The offset is from the start of the field's parent.
+pub data Field { name: Text, offset: ByteCount, layout: Layout }
+
+// A field that doesn't have an offset yet.
+data Member { name: Text, layout: Layout }
+
+// Whether a field is aligned and inside a parent that has this size and alignment.
+pub spec fn Field.fits_in(self, size: Int, alignment: Int) -> Bool {
+  @offset % @layout.alignment == 0
+    and @layout.alignment <= alignment
+    and @offset + @layout.size <= size
+}
+
+// Whether two runs of bytes are such that one ends before the other starts.
+pub spec fn are_apart(offset: Int, size: Int, other_offset: Int, other_size: Int) -> Bool {
+  offset + size <= other_offset or other_offset + other_size <= offset
+}
+
+pub spec fn is_sound_record(size: Int, alignment: Int, fields: [Field]) -> Bool {
+  (every field in fields { field.fits_in(size, alignment) }) and every j in 0..fields.size {
+    every i in 0..j {
+      are_apart(fields[i].offset, fields[i].layout.size, fields[j].offset, fields[j].layout.size)
+    }
+  }
+}
+
+// Whether these fields are those members, in the same order.
+spec fn are_placed(fields: [Field], members: [Member]) -> Bool {
+  fields.size == members.size and every i, member in members {
+    fields[i].name == member.name and identical(fields[i].layout, member.layout)
+  }
+}
