@@ -4,13 +4,19 @@ part of layout
 // `path` has the names that lead from the outermost type to the one that's at fault.
 pub data Error { path: List<Text>, problem: Problem }
 
-pub type Problem = invalid_alignment(Int) | negative_size(Int) | duplicate_name(Text) | too_large
+pub type Problem =
+  | invalid_alignment(Int)
+  | negative_size(Int)
+  | negative_count(Int)
+  | duplicate_name(Text)
+  | too_large
 
 Error is Shown {
   fn text(self) -> Text {
     reason = match @problem {
       :invalid_alignment(alignment) => "the alignment {alignment} isn't a power of two"
       :negative_size(size) => "the size {size} is negative"
+      :negative_count(count) => "the count {count} is negative"
       :duplicate_name(name) => "the name \"{name}\" is used twice"
       :too_large => "the type is too large"
     }

@@ -10,14 +10,20 @@ pub type Layout {
 }
   // A record's fields are aligned, lie inside it and don't overlap.
   claim if @shape is :record(fields) { is_sound_record(@size, @alignment, fields) }
+  // The same goes for an array's items.
+  claim if @shape is :array(array) { is_sound_array(@size, @alignment, array) }
 
 pub type Shape =
   | primitive
   // The fields are listed in the order in which they were declared.
   | record(List<Field>)
+  | array(Array)
 
 // The offset is from the start of the field's parent.
 pub data Field { name: Text, offset: ByteCount, layout: Layout }
+
+// Item `i` is at `i * stride`.
+pub data Array { item: Layout, count: Count, stride: ByteCount }
 
 // A field that doesn't have an offset yet.
 data Member { name: Text, layout: Layout }
@@ -40,6 +46,13 @@ pub spec fn is_sound_record(size: Int, alignment: Int, fields: [Field]) -> Bool 
       are_apart(fields[i].offset, fields[i].layout.size, fields[j].offset, fields[j].layout.size)
     }
   }
+}
+
+pub spec fn is_sound_array(size: Int, alignment: Int, array: Array) -> Bool {
+  array.stride % array.item.alignment == 0
+    and array.item.alignment == alignment
+    and array.item.size <= array.stride
+    and array.count * array.stride <= size
 }
 
 // Whether these fields are those members, in the same order.

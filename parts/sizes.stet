@@ -4,6 +4,7 @@ part of layout
 // A size or an offset.
 pub type ByteCount = Int where it >= 0
 
+pub type Count = Int where it >= 0
 pub type Alignment = Int where it.is_power_of_two()
 
 // The least multiple of `alignment` that's at least `offset`, with no upper limit.
