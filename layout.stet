@@ -6,6 +6,7 @@ pub module
 must only panic explicitly
 
 part parts/sizes, parts/shapes, parts/errors, parts/primitives, parts/records, parts/arrays
+part parts/variants, parts/tags
 
 // A type to lay out. P is the caller's own type for naming a primitive.
 pub type Type<P: Owned> =
@@ -14,29 +15,42 @@ pub type Type<P: Owned> =
   | record(List<(Text, Type<P>)>)
   // The type of the items, and how many there are.
   | array(Type<P>, Int)
+  // Each case has a name and a payload, which is an empty record if the case holds nothing.
+  | variant(List<(Text, Type<P>)>)
+
+pub data Rules {
+  // A tag is never smaller than this. At 0, a variant with one case doesn't spend a byte on it.
+  min_tag_size: TagSize = 0,
+}
 
 // Lays out a type. `describe` gives the facts about each primitive, and may fail in its own way.
-pub fn of<P: Owned, E>(type: Type<P>, describe: fn(P) -> Primitive fails E) -> Layout
-    fails Error | E {
-  match type {
+pub fn of<P: Owned, E>(
+  type: Type<P>,
+  describe: fn(P) -> Primitive fails E,
+  rules: Rules = Rules {},
+) -> Layout fails Error | E {
+  layout: Layout? = match type {
     :primitive(name) => primitive_layout(describe(name))
-    :record(fields) =>
-      record_layout(lay_out_members(fields, describe)) else fail refusal(:too_large)
+    :record(fields) => record_layout(lay_out_members(fields, describe, rules))
+    :variant(cases) => variant_layout(lay_out_members(cases, describe, rules), rules)
     :array(item, count) => {
       if count < 0 { fail refusal(:negative_count(count)) }
-      array_layout(of(item, describe), count) else fail refusal(:too_large)
+      array_layout(of(item, describe, rules), count)
     }
   }
+
+  layout else fail refusal(:too_large)
 }
 
 fn lay_out_members<P: Owned, E>(
   types: [(Text, Type<P>)],
   describe: fn(P) -> Primitive fails E,
+  rules: Rules,
 ) -> List<Member> fails Error | E {
   var members = List<Member>(), names = Set<Str>()
   for (name, type) in types {
     if not names.add(name) { fail refusal(:duplicate_name(name)) }
-    layout = of(type, describe) catch Error(error) { fail error.inside(name) }
+    layout = of(type, describe, rules) catch Error(error) { fail error.inside(name) }
     members.push(Member { name, layout })
   }
 

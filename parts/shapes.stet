@@ -12,14 +12,17 @@ pub type Layout {
   claim if @shape is :record(fields) { is_sound_record(@size, @alignment, fields) }
   // The same goes for an array's items.
   claim if @shape is :array(array) { is_sound_array(@size, @alignment, array) }
+  // A variant's tag and payloads are aligned and lie inside it.
+  claim if @shape is :variant(variant) { is_sound_variant(@size, @alignment, variant) }
 
 pub type Shape =
   | primitive
   // The fields are listed in the order in which they were declared.
   | record(List<Field>)
   | array(Array)
+  | variant(Variant)
 
-// The offset is from the start of the field's parent.
+// A record's field, or the payload of a variant's case. The offset is from the start of its parent.
 pub data Field { name: Text, offset: ByteCount, layout: Layout }
 
 // Item `i` is at `i * stride`.
@@ -53,6 +56,12 @@ pub spec fn is_sound_array(size: Int, alignment: Int, array: Array) -> Bool {
     and array.item.alignment == alignment
     and array.item.size <= array.stride
     and array.count * array.stride <= size
+}
+
+pub spec fn is_sound_variant(size: Int, alignment: Int, variant: Variant) -> Bool {
+  (every case in variant.cases { case.fits_in(size, alignment) })
+    and variant.tag.offset == 0
+    and variant.tag.size <= min(size, alignment)
 }
 
 // Whether these fields are those members, in the same order.

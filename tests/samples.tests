@@ -1,5 +1,5 @@
 // Short ways to write types and read layouts. Here a primitive is its own description.
-import layout { Layout, Primitive, Type }
+import layout { Layout, Primitive, Rules, Type, Variant }
 
 pub type Sample = Type<Primitive>
 
@@ -10,15 +10,28 @@ pub fn uint(size: Int) -> Sample { sized(size, size) }
 // The fields are named by their positions.
 pub fn record(types: [Sample]) -> Sample { :record(numbered(types)) }
 
+pub fn variant(types: [Sample]) -> Sample { :variant(numbered(types)) }
+
+pub fn empty() -> Sample { record([]) }
+
+pub fn plain_enum(count: Int) -> Sample { variant(List.filled(count, empty())) }
+
 fn numbered(types: [Sample]) -> List<(Text, Sample)> {
   List.filled_by(types.size, i => ("{i}", types[i]))
 }
 
-pub fn lay_out(type: Sample) -> Layout { layout.of(type, primitive => primitive) }
+pub fn lay_out(type: Sample, rules: Rules = Rules {}) -> Layout {
+  layout.of(type, primitive => primitive, rules)
+}
 
 pub fn extent(of: Layout) -> (Int, Int) { (of.size, of.alignment) }
 
 pub fn offsets(of: Layout) -> List<Int> {
-  :record(fields) = of.shape else panic("it has no fields")
+  fields = if of.shape is :record(all) { all } else { variant_of(of).cases }
   fields.map(field => Int(field.offset))
+}
+
+pub fn variant_of(of: Layout) -> Variant {
+  :variant(found) = of.shape else panic("it isn't a variant")
+  found
 }
