@@ -20,5 +20,6 @@ fn array_layout(item: Layout, count: Count) -> Layout? {
     size,
     alignment: item.alignment,
     shape: Frozen.of(Shape.array(Array { item, count, stride })),
+    niche: if count > 0 { item.niche } else { none },
   }
 }

@@ -7,6 +7,7 @@ pub data Error { path: List<Text>, problem: Problem }
 pub type Problem =
   | invalid_alignment(Int)
   | negative_size(Int)
+  | invalid_unused(Unused)
   | negative_count(Int)
   | duplicate_name(Text)
   | too_large
@@ -16,6 +17,8 @@ Error is Shown {
     reason = match @problem {
       :invalid_alignment(alignment) => "the alignment {alignment} isn't a power of two"
       :negative_size(size) => "the size {size} is negative"
+      :invalid_unused(unused) =>
+        "{unused.first} to {unused.last} isn't a range that the primitive can hold"
       :negative_count(count) => "the count {count} is negative"
       :duplicate_name(name) => "the name \"{name}\" is used twice"
       :too_large => "the type is too large"

@@ -18,5 +18,7 @@ fn record_layout(members: [Member]) -> Layout? {
     fields.push(Field { name: member.name, offset, layout: member.layout })
   }
 
-  Layout { size: try align_up(end, alignment), alignment, shape: Frozen.of(Shape.record(fields)) }
+  size = try align_up(end, alignment)
+  niche = widest_niche(fields)
+  Layout { size, alignment, shape: Frozen.of(Shape.record(fields)), niche }
 }

@@ -7,6 +7,8 @@ pub type Layout {
   pub readonly size: ByteCount,
   pub readonly alignment: Alignment,
   pub readonly shape: Frozen<Shape>,
+  // The values that are left for an enclosing variant to hide its tag in.
+  pub readonly niche: Niche?,
 }
   // A record's fields are aligned, lie inside it and don't overlap.
   claim if @shape is :record(fields) { is_sound_record(@size, @alignment, fields) }
@@ -14,6 +16,8 @@ pub type Layout {
   claim if @shape is :array(array) { is_sound_array(@size, @alignment, array) }
   // A variant's tag and payloads are aligned and lie inside it.
   claim if @shape is :variant(variant) { is_sound_variant(@size, @alignment, variant) }
+  // A niche comes from a part that every value has.
+  claim if @niche is some(niche) { is_sound_niche(@size, @shape, niche) }
 
 pub type Shape =
   | primitive

@@ -32,3 +32,14 @@ pub fn Variant.tag_value(self, case: Int) -> u64 {
 pub fn Variant.case_of(self, value: u64) -> Int? {
   if value < @cases.size { Int(value) } else { none }
 }
+
+// The numbers up to `last` that come after those of the cases.
+fn Variant.spare_values(self, last: u64) -> Niche? {
+  if @cases.size > last { return none }
+  Niche { offset: @tag.offset, size: @tag.size, first: u64(@cases.size), last }
+}
+
+// Whether a niche is in the tag, and has no number that stands for a case.
+pub spec fn Variant.leaves_unused(self, niche: Niche) -> Bool {
+  niche.offset == @tag.offset and niche.size == @tag.size and niche.first >= @cases.size
+}

@@ -36,6 +36,8 @@ fn variant_layout(members: [Member], rules: Rules) -> Layout? {
     cases.push(Field { name: member.name, offset, layout: member.layout })
   }
 
-  shape = Shape.variant(Variant { cases, tag })
-  Layout { size: try align_up(end, alignment), alignment, shape: Frozen.of(shape) }
+  size = try align_up(end, alignment)
+  variant = Variant { cases, tag }
+  niche = variant.spare_values(largest_number(tag.size))
+  Layout { size, alignment, shape: Frozen.of(Shape.variant(variant)), niche }
 }

@@ -1,11 +1,19 @@
 // Short ways to write types and read layouts. Here a primitive is its own description.
-import layout { Layout, Primitive, Rules, Type, Variant }
+import layout { Layout, Primitive, Rules, Type, Unused, Variant }
 
 pub type Sample = Type<Primitive>
 
 pub fn sized(size: Int, alignment: Int) -> Sample { :primitive(Primitive { size, alignment }) }
 
 pub fn uint(size: Int) -> Sample { sized(size, size) }
+
+pub fn with_unused(size: Int, first: u64, last: u64) -> Sample {
+  :primitive(Primitive { size, alignment: size, unused: Unused { first, last } })
+}
+
+pub fn bool() -> Sample { with_unused(1, 2, 255) }
+
+pub fn pointer() -> Sample { with_unused(8, 0, 0) }
 
 // The fields are named by their positions.
 pub fn record(types: [Sample]) -> Sample { :record(numbered(types)) }
