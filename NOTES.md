@@ -8,3 +8,9 @@
 4. Turning reordering on never makes a type larger, and never gets one refused.
 5. An invalid alignment or a size that overflows is refused, and never wraps or panics.
 6. A layout is of the type that was described: no field or case is lost, renamed or resized.
+
+## Other rules
+- A tag is hidden only where exactly one case's payload takes any room. Fitting other payloads around
+  the tag would make a variant's size depend on the order of its fields, which breaks rule 4.
+- A record offers the niche that has the most values, or the first that was declared if they tie. Two
+  niches are never combined, and padding is never used as one.

@@ -19,7 +19,9 @@ pub type Type<P: Owned> =
   | variant(List<(Text, Type<P>)>)
 
 pub data Rules {
-  // A tag is never smaller than this. At 0, a variant with one case doesn't spend a byte on it.
+  // Whether a variant may hide its tag in values that its payload never takes.
+  hide_tags: Bool = false,
+  // A tag that isn't hidden is never smaller than this. At 0, a variant with one case needs none.
   min_tag_size: TagSize = 0,
 }
 

@@ -64,8 +64,9 @@ pub spec fn is_sound_array(size: Int, alignment: Int, array: Array) -> Bool {
 
 pub spec fn is_sound_variant(size: Int, alignment: Int, variant: Variant) -> Bool {
   (every case in variant.cases { case.fits_in(size, alignment) })
-    and variant.tag.offset == 0
-    and variant.tag.size <= min(size, alignment)
+    and variant.tag.offset + variant.tag.size <= size
+    and (variant.tag.host is not none
+      or (variant.tag.offset == 0 and variant.tag.size <= alignment))
 }
 
 // Whether these fields are those members, in the same order.

@@ -4,42 +4,80 @@ part of layout
 // A variant's payloads, in the order in which they were declared, and its tag. A case is known by
 // its position in `cases`.
 pub type Variant { pub readonly cases: List<Field>, pub readonly tag: Tag }
-  // Every case's value fits in the tag.
-  claim @cases.size - 1 <= largest_number(@tag.size)
-  // The tag doesn't overlap a payload.
-  claim every case in @cases {
-    are_apart(case.offset, case.layout.size, @tag.offset, @tag.size)
+  // The tag has a number for each case that needs one, and can hold them all.
+  claim @tag.first + @tag.numbers_needed(@cases.size) - 1 <= @tag.last <= largest_number(@tag.size)
+  // A hidden tag only uses values that its host's payload never takes.
+  claim if @tag.host is some(host) {
+    host < @cases.size and @cases[host].has_niche(@tag.numbers())
+  }
+  // The tag doesn't overlap any other payload.
+  claim every i, case in @cases {
+    @tag.host == i or are_apart(case.offset, case.layout.size, @tag.offset, @tag.size)
   }
 
 // An unsigned number of `size` bytes, at `offset` in its variant. A tag of no bytes is always 0.
-pub data Tag { offset: ByteCount, size: ByteCount }
+pub data Tag {
+  offset: ByteCount,
+  size: ByteCount,
+  // The numbers that are reserved for the tag. Cases get them in order, starting from `first`.
+  first: u64,
+  last: u64,
+  // If the tag is hidden, this is the case whose payload it's hidden in. That case has no number,
+  // and is the one that's stored whenever the tag's bytes hold a number that isn't reserved.
+  host: Size?,
+} where first <= last
+
+fn Tag.numbers(self) -> Niche {
+  Niche { offset: @offset, size: @size, first: @first, last: @last }
+}
+
+fn Tag.numbers_needed(self, case_count: Size) -> Int {
+  if @host is none { case_count } else { case_count - 1 }
+}
 
 // The largest unsigned number of this many bytes, or the largest u64 if that's less.
 fn largest_number(size: ByteCount) -> u64 {
   if size >= 8 { u64.max_value() } else { (u64(1) << (8 * size)) - 1 }
 }
 
-// Returns the number to store in the tag for a case.
-pub fn Variant.tag_value(self, case: Int) -> u64 {
+// Returns the number to store in the tag for a case, or none for the host of a hidden tag.
+pub fn Variant.tag_value(self, case: Int) -> u64? {
   require 0 <= case < @cases.size
 
-  claim result <= largest_number(@tag.size) and @case_of(result) == case
+  claim (result is none) == (@tag.host is some(host) and host == case)
+  claim if result is some(value) {
+    value <= largest_number(@tag.size) and @case_of(value) == case
+  }
 
-  u64(case)
+  host = @tag.host else return @tag.first + u64(case)
+  if case == host { return none }
+  @tag.first + u64(if case < host { case } else { case - 1 })
 }
 
-// Returns the case that a tag's number stands for, or none if it doesn't stand for one.
+// Returns the case that's stored when the tag's bytes hold this number, or none if no valid value
+// has that number there.
 pub fn Variant.case_of(self, value: u64) -> Int? {
-  if value < @cases.size { Int(value) } else { none }
+  claim if result is some(case) { 0 <= case < @cases.size }
+
+  if not @tag.first <= value <= @tag.last { return try @tag.host }
+  if value - @tag.first >= @tag.numbers_needed(@cases.size) { return none }
+  position = Int(value - @tag.first)
+  if @tag.host is some(host) and position >= host { position + 1 } else { position }
 }
 
-// The numbers up to `last` that come after those of the cases.
-fn Variant.spare_values(self, last: u64) -> Niche? {
-  if @cases.size > last { return none }
-  Niche { offset: @tag.offset, size: @tag.size, first: u64(@cases.size), last }
+// The tag's reserved numbers that no case has.
+fn Variant.spare_numbers(self) -> Niche? {
+  claim if result is some(niche) { @leaves_unused(niche) }
+
+  needed = @tag.numbers_needed(@cases.size)
+  if needed > @tag.last - @tag.first { return none }
+  Niche { ..@tag.numbers(), first: @tag.first + u64(needed) }
 }
 
 // Whether a niche is in the tag, and has no number that stands for a case.
 pub spec fn Variant.leaves_unused(self, niche: Niche) -> Bool {
-  niche.offset == @tag.offset and niche.size == @tag.size and niche.first >= @cases.size
+  niche.offset == @tag.offset
+    and niche.size == @tag.size
+    and niche.first >= @tag.first + @tag.numbers_needed(@cases.size)
+    and niche.last <= @tag.last
 }

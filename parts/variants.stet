@@ -17,20 +17,43 @@ fn tag_size_for(case_count: Size, least: TagSize) -> TagSize {
   max(needed, least)
 }
 
-// Puts a tag first, and each payload at the first aligned offset after it. Returns none if the size
-// overflows.
+// A tag that has bytes of its own, at the start of the variant.
+fn own_tag(case_count: Size, least: TagSize) -> Tag {
+  size = tag_size_for(case_count, least)
+  Tag { offset: 0, size, first: 0, last: largest_number(size), host: none }
+}
+
+// A tag that's hidden in the only payload that takes any room, if that has enough unused values.
+//
+// Small payloads could also be fitted around a hidden tag. But whether they fit would depend on
+// where the niche is, so reordering the host's fields could make the variant larger.
+fn hidden_tag(members: [Member]) -> Tag? {
+  host = try members.find_where(member => member.layout.size > 0)
+  if members[host + 1..].any(member => member.layout.size > 0) { return none }
+  niche = try members[host].layout.niche
+  if members.size - 1 > i128(niche.last - niche.first) + 1 { return none }
+  Tag { offset: niche.offset, size: niche.size, first: niche.first, last: niche.last, host }
+}
+
+// Puts each payload at the first aligned offset after the tag, or at the start if the tag is
+// hidden. Returns none if the size overflows.
 fn variant_layout(members: [Member], rules: Rules) -> Layout? {
   claim if result is some(layout) {
     layout.shape is :variant(variant) and are_placed(variant.cases, members)
   }
 
-  tag = Tag { offset: 0, size: tag_size_for(members.size, rules.min_tag_size) }
-  var cases = List<Field>(), end: ByteCount = tag.size, alignment: Alignment = max(tag.size, 1)
-  for at, member in members {
-    invariant are_placed(cases, members[..at]) and end >= tag.size and alignment >= tag.size
-    invariant every case in cases { case.fits_in(end, alignment) and case.offset >= tag.size }
+  hidden = if rules.hide_tags { hidden_tag(members) } else { none }
+  tag = hidden else own_tag(members.size, rules.min_tag_size)
+  start: ByteCount = if tag.host is none { tag.size } else { 0 }
 
-    offset = try align_up(tag.size, member.layout.alignment)
+  var cases = List<Field>(), end = start, alignment: Alignment = max(start, 1)
+  for at, member in members {
+    invariant are_placed(cases, members[..at]) and end >= start and alignment >= start
+    invariant every case in cases {
+      case.fits_in(end, alignment) and case.offset == next_multiple(start, case.layout.alignment)
+    }
+
+    offset = try align_up(start, member.layout.alignment)
     end = max(end, try add(offset, member.layout.size))
     alignment = max(alignment, member.layout.alignment)
     cases.push(Field { name: member.name, offset, layout: member.layout })
@@ -38,6 +61,6 @@ fn variant_layout(members: [Member], rules: Rules) -> Layout? {
 
   size = try align_up(end, alignment)
   variant = Variant { cases, tag }
-  niche = variant.spare_values(largest_number(tag.size))
+  niche = variant.spare_numbers()
   Layout { size, alignment, shape: Frozen.of(Shape.variant(variant)), niche }
 }

@@ -15,6 +15,8 @@ pub fn bool() -> Sample { with_unused(1, 2, 255) }
 
 pub fn pointer() -> Sample { with_unused(8, 0, 0) }
 
+pub fn optional(type: Sample) -> Sample { variant([empty(), type]) }
+
 // The fields are named by their positions.
 pub fn record(types: [Sample]) -> Sample { :record(numbered(types)) }
 

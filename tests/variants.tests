@@ -4,7 +4,7 @@ import ./samples { empty, extent, lay_out, offsets, plain_enum, sized, uint, var
 test "payloads share the room after the tag" {
   number = lay_out(variant([uint(1), uint(8), uint(2), empty()]))
   expect offsets(number) == [1, 8, 2, 1] and extent(number) == (16, 8)
-  expect variant_of(number).tag == Tag { offset: 0, size: 1 }
+  expect variant_of(number).tag == Tag { offset: 0, size: 1, first: 0, last: 255, host: none }
 }
 
 test "a tag is as small as its cases allow" {
