@@ -14,3 +14,4 @@
   the tag would make a variant's size depend on the order of its fields, which breaks rule 4.
 - A record offers the niche that has the most values, or the first that was declared if they tie. Two
   niches are never combined, and padding is never used as one.
+- A record keeps its declared order unless reordering makes it strictly smaller.

@@ -6,7 +6,7 @@ pub module
 must only panic explicitly
 
 part parts/sizes, parts/shapes, parts/errors, parts/primitives, parts/records, parts/arrays
-part parts/variants, parts/tags, parts/niches
+part parts/variants, parts/tags, parts/niches, parts/reordering
 
 // A type to lay out. P is the caller's own type for naming a primitive.
 pub type Type<P: Owned> =
@@ -19,6 +19,8 @@ pub type Type<P: Owned> =
   | variant(List<(Text, Type<P>)>)
 
 pub data Rules {
+  // Whether a record's fields may be moved, where that makes the record smaller.
+  reorder_fields: Bool = false,
   // Whether a variant may hide its tag in values that its payload never takes.
   hide_tags: Bool = false,
   // A tag that isn't hidden is never smaller than this. At 0, a variant with one case needs none.
@@ -33,7 +35,7 @@ pub fn of<P: Owned, E>(
 ) -> Layout fails Error | E {
   layout: Layout? = match type {
     :primitive(name) => primitive_layout(describe(name))
-    :record(fields) => record_layout(lay_out_members(fields, describe, rules))
+    :record(fields) => record_layout(lay_out_members(fields, describe, rules), rules)
     :variant(cases) => variant_layout(lay_out_members(cases, describe, rules), rules)
     :array(item, count) => {
       if count < 0 { fail refusal(:negative_count(count)) }
