@@ -17,6 +17,8 @@ pub type Type<P: Owned> =
   | array(Type<P>, Int)
   // Each case has a name and a payload, which is an empty record if the case holds nothing.
   | variant(List<(Text, Type<P>)>)
+  // A type that has been laid out already, perhaps under other rules. Its layout is used as it is.
+  | known(Layout)
 
 pub data Rules {
   // Whether a record's fields may be moved, where that makes the record smaller.
@@ -25,6 +27,9 @@ pub data Rules {
   hide_tags: Bool = false,
   // A tag that isn't hidden is never smaller than this. At 0, a variant with one case needs none.
   min_tag_size: TagSize = 0,
+  // A type is refused if it or any part of it is larger than this, such as a target's address
+  // space.
+  max_size: ByteCount = Int.max_value(),
 }
 
 // Lays out a type. `describe` gives the facts about each primitive, and may fail in its own way.
@@ -33,7 +38,10 @@ pub fn of<P: Owned, E>(
   describe: fn(P) -> Primitive fails E,
   rules: Rules = Rules {},
 ) -> Layout fails Error | E {
+  claim if succeeds { result.size <= rules.max_size }
+
   layout: Layout? = match type {
+    :known(known) => known
     :primitive(name) => primitive_layout(describe(name))
     :record(fields) => record_layout(lay_out_members(fields, describe, rules), rules)
     :variant(cases) => variant_layout(lay_out_members(cases, describe, rules), rules)
@@ -43,7 +51,11 @@ pub fn of<P: Owned, E>(
     }
   }
 
-  layout else fail refusal(:too_large)
+  if layout is some(found) and found.size <= rules.max_size {
+    found
+  } else {
+    fail refusal(:too_large)
+  }
 }
 
 fn lay_out_members<P: Owned, E>(

@@ -21,7 +21,7 @@ Error is Shown {
         "{unused.first} to {unused.last} isn't a range that the primitive can hold"
       :negative_count(count) => "the count {count} is negative"
       :duplicate_name(name) => "the name \"{name}\" is used twice"
-      :too_large => "the type is too large"
+      :too_large => "the size overflows, or is over the rules' max_size"
     }
 
     if @path.is_empty() { reason } else { "{@path.join(".")}: {reason}" }
