@@ -1,0 +1,124 @@
+// Finds a nested part of a layout.
+part of layout
+
+// A way down from a record, an array or a variant to one of its parts.
+pub type Step = field(Text) | item(Int) | case(Text)
+
+// A part of a layout, with its offset from the start of that layout.
+pub data Place { offset: ByteCount, layout: Layout }
+
+// Returns the part that a path leads to, or none if the type has no such part.
+pub fn Layout.locate(self, path: [Step]) -> Place? {
+  claim if result is some(place) {
+    @follow(path) is some(end)
+      and end.offset == place.offset
+      and identical(end.layout, place.layout)
+  } else {
+    @follow(path) is none
+  }
+
+  // However deep a part is, it's aligned and lies inside the whole.
+  claim if result is some(place) {
+    place.offset % place.layout.alignment == 0
+      and @alignment % place.layout.alignment == 0
+      and place.offset + place.layout.size <= @size
+  }
+
+  var place = Place { offset: 0, layout: self }
+  for at, step in path {
+    invariant @follow(path[..at]) is some(end)
+      and end.offset == place.offset
+      and identical(end.layout, place.layout)
+    invariant place.offset % place.layout.alignment == 0 and place.layout.alignment <= @alignment
+    invariant place.offset + place.layout.size <= @size
+
+    inner = try place.layout.step(step)
+    proof divides_stricter(inner.layout.alignment, place.layout.alignment)
+    proof sum_is_aligned(place.offset, place.layout.alignment, inner.offset, inner.layout.alignment)
+    place = Place { offset: place.offset + inner.offset, layout: inner.layout }
+  }
+
+  proof divides_stricter(place.layout.alignment, @alignment)
+  place
+}
+
+fn Layout.step(self, step: Step) -> Place? {
+  claim if result is some(place) {
+    place.offset % place.layout.alignment == 0
+      and place.layout.alignment <= @alignment
+      and place.offset + place.layout.size <= @size
+  }
+
+  match step {
+    :field(name) => if @shape is :record(fields) { place_named(fields, name) } else { none }
+    :case(name) => if @shape is :variant(variant) { place_named(variant.cases, name) } else { none }
+    :item(index) => {
+      :array(array) = @shape else return none
+      if not 0 <= index < array.count { return none }
+      Place { offset: index * array.stride, layout: array.item }
+    }
+  }
+}
+
+fn place_named(fields: [Field], name: Str) -> Place? {
+  field = fields[try fields.find_where(field => field.name == name)]
+  Place { offset: field.offset, layout: field.layout }
+}
+
+pub spec data PathEnd { offset: Int, layout: Layout }
+
+// Where a path leads, a step at a time.
+pub spec fn Layout.follow(self, path: [Step]) -> PathEnd? {
+  last = path.last() else return PathEnd { offset: 0, layout: self }
+  parent = try @follow(path[..path.size - 1])
+  inner = try parent.layout.step(last)
+  PathEnd { offset: parent.offset + inner.offset, layout: inner.layout }
+}
+
+proof fn divides_stricter(alignment: Alignment, stricter: Alignment) {
+  require alignment <= stricter
+  claim stricter % alignment == 0
+}
+
+proof fn sum_is_aligned(base: Int, stricter: Alignment, offset: Int, alignment: Alignment) {
+  require base >= 0,
+    offset >= 0,
+    base % stricter == 0,
+    stricter % alignment == 0,
+    offset % alignment == 0
+  claim (base + offset) % alignment == 0
+}
+
+// Two parts never overlap if their paths fork at a record or an array. The only others are a part
+// and one that it contains, and parts of different cases, which never exist together.
+pub proof fn parts_never_overlap(root: Layout, a: [Step], b: [Step], fork: Size) {
+  require fork < a.size, fork < b.size, a[..fork] == b[..fork], a[fork] != b[fork]
+  require a[fork] is not :case(_)
+
+  claim if root.locate(a) is some(x) and root.locate(b) is some(y) {
+    are_apart(x.offset, x.layout.size, y.offset, y.layout.size)
+  }
+
+  stays_inside(root, a, fork + 1)
+  stays_inside(root, b, fork + 1)
+  if root.follow(a[..fork]) is some(parent) { siblings_are_apart(parent.layout, a[fork], b[fork]) }
+}
+
+proof fn siblings_are_apart(parent: Layout, a: Step, b: Step) {
+  require a != b, a is not :case(_)
+  claim if parent.step(a) is some(x) and parent.step(b) is some(y) {
+    are_apart(x.offset, x.layout.size, y.offset, y.layout.size)
+  }
+}
+
+// A path ends inside each part that it passes through.
+proof fn stays_inside(root: Layout, path: [Step], count: Int) {
+  require 0 <= count <= path.size
+  claim if root.follow(path) is some(end) {
+    root.follow(path[..count]) is some(outer)
+      and outer.offset <= end.offset
+      and end.offset + end.layout.size <= outer.offset + outer.layout.size
+  }
+
+  if count < path.size { stays_inside(root, path[..path.size - 1], count) }
+}

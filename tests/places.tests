@@ -1,0 +1,35 @@
+import layout { Layout, Step }
+import ./samples { empty, lay_out, uint }
+
+fn message() -> Layout {
+  point = layout.Type.record([("x", uint(2)), ("y", uint(2))])
+  body = layout.Type.variant([("ping", empty()), ("path", :array(point, 3))])
+  lay_out(:record([("id", uint(4)), ("body", body)]))
+}
+
+test "a path's offsets add up through records, variants and arrays" {
+  place = message().locate([:field("body"), :case("path"), :item(2), :field("y")])
+  expect place?.offset == 16 and place?.layout.size == 2
+}
+
+expect message().locate([]) is some(whole) and whole.offset == 0 and whole.layout.size == 20
+
+test "a path that doesn't fit the type leads nowhere" {
+  paths: List<List<Step>> = [
+    [:field("size")],
+    [:case("id")],
+    [:item(0)],
+    [:field("id"), :field("id")],
+    [:field("body"), :field("path")],
+    [:field("body"), :case("path"), :item(3)],
+    [:field("body"), :case("path"), :item(-1)],
+    [:field("body"), :case("path"), :item(Int.max_value())],
+  ]
+
+  for path in paths { expect message().locate(path) is none }
+}
+
+test "the last item of the largest array can be found" {
+  last = Int.max_value() - 1
+  expect lay_out(:array(uint(1), last + 1)).locate([:item(last)])?.offset == last
+}
