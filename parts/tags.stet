@@ -35,11 +35,6 @@ fn Tag.numbers_needed(self, case_count: Size) -> Int {
   if @host is none { case_count } else { case_count - 1 }
 }
 
-// The largest unsigned number of this many bytes, or the largest u64 if that's less.
-fn largest_number(size: ByteCount) -> u64 {
-  if size >= 8 { u64.max_value() } else { (u64(1) << (8 * size)) - 1 }
-}
-
 // Returns the number to store in the tag for a case, or none for the host of a hidden tag.
 pub fn Variant.tag_value(self, case: Int) -> u64? {
   require 0 <= case < @cases.size

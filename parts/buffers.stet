@@ -1,0 +1,47 @@
+// Reads and writes a variant's tag in a buffer. In each call, `at` is where the variant starts, and
+// the buffer has to reach the end of its tag.
+part of layout
+
+// Returns the case that's stored, or none if the tag doesn't stand for one. It doesn't check the
+// rest of the payload.
+pub fn Variant.read_case(self, buffer: [u8], at: Size, order: ByteOrder) -> Int? {
+  require @tag.is_inside(buffer.size, at)
+
+  start = at + @tag.offset
+  number = read_number(buffer[start..start + @tag.size], order) else return try @tag.host
+  @case_of(number)
+}
+
+// Stores a case's tag, and changes no other bytes. The host of a hidden tag has nothing to store,
+// since it's writing a valid payload that makes it the case.
+pub fn Variant.write_case(self, edit buffer: [u8], at: Size, case: Int, order: ByteOrder) {
+  require 0 <= case < @cases.size, @tag.is_inside(buffer.size, at)
+
+  claim @is_tagged_as(case, buffer, at, order)
+  claim buffer.size == old buffer.size and every i, byte in buffer {
+    byte == (old buffer)[i] or (@tag.host != Size(case) and 0 <= i - at - @tag.offset < @tag.size)
+  }
+
+  number = @tag_value(case) else return
+  start = at + @tag.offset
+  write_number(edit buffer[start..start + @tag.size], number, order)
+}
+
+fn Tag.is_inside(self, buffer_size: Size, at: Size) -> Bool {
+  @offset <= buffer_size - at and @size <= buffer_size - at - @offset
+}
+
+// The unsigned number in some of a buffer's bytes, or none if the buffer ends too soon.
+pub spec fn number_at(buffer: [u8], at: Int, size: Int, order: ByteOrder) -> Int? {
+  if 0 <= at <= at + size <= buffer.size { number_in(buffer[at..at + size], order) } else { none }
+}
+
+// Whether the tag has this case's number, if the case has one.
+pub spec fn Variant.is_tagged_as(self, case: Int, buffer: [u8], at: Int, order: ByteOrder) -> Bool {
+  0 <= case < @cases.size
+    and if @tag_value(case) is some(value) {
+      number_at(buffer, at + @tag.offset, @tag.size, order) is some(number) and number == value
+    } else {
+      true
+    }
+}

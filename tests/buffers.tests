@@ -1,0 +1,44 @@
+import layout { ByteOrder, Rules, Variant }
+import ./samples {
+  Sample, bool, lay_out, optional, plain_enum, record, uint, variant_of, with_unused,
+}
+
+fn cases_of(type: Sample) -> Variant { variant_of(lay_out(type, Rules { hide_tags: true })) }
+
+test "a tag is written in the byte order that's asked for" {
+  cases = cases_of(plain_enum(300))
+  var buffer: List<u8> = [9, 9, 9, 9, 9, 9]
+  cases.write_case(edit buffer, 0, 0x102, :little_endian)
+  cases.write_case(edit buffer, 4, 0x102, :big_endian)
+  expect buffer == [2, 1, 9, 9, 1, 2]
+  expect cases.read_case(buffer, 0, :little_endian) == 0x102
+  expect cases.read_case(buffer, 4, :big_endian) == 0x102
+  expect cases.read_case(buffer, 2, :big_endian) is none
+}
+
+test "a hidden tag is written over its niche, and a payload takes it back" {
+  order = each(ByteOrder.all)
+  cases = cases_of(optional(record([uint(2), bool()])))
+  var buffer: List<u8> = [7, 7, 1, 7]
+  cases.write_case(edit buffer, 0, 1, order)
+  expect buffer == [7, 7, 1, 7] and cases.read_case(buffer, 0, order) == 1
+  cases.write_case(edit buffer, 0, 0, order)
+  expect buffer == [7, 7, 2, 7] and cases.read_case(buffer, 0, order) == 0
+  buffer[2] = 0
+  expect cases.read_case(buffer, 0, order) == 1
+  buffer[2] = 3
+  expect cases.read_case(buffer, 0, order) is none
+}
+
+test "every byte of a wide niche counts" {
+  order = each(ByteOrder.all)
+  cases = cases_of(optional(with_unused(16, 0, 0)))
+  var buffer = List.filled(16, u8(0xff))
+  cases.write_case(edit buffer, 0, 0, order)
+  expect buffer.all(byte => byte == 0) and cases.read_case(buffer, 0, order) == 0
+  buffer[each(0..16)] = 1
+  expect cases.read_case(buffer, 0, order) == 1
+}
+
+expect cases_of(plain_enum(1)).read_case([], 0, :little_endian) == 0
+expect cases_of(plain_enum(0)).read_case([], 0, :little_endian) is none
