@@ -39,7 +39,9 @@ pub fn of<P: Owned, E>(
   describe: fn(P) -> Primitive fails E,
   rules: Rules = Rules {},
 ) -> Layout fails Error | E {
-  claim if succeeds { result.size <= rules.max_size }
+  claim if succeeds {
+    result.size <= rules.max_size and result.is_of(type, describe)
+  }
 
   layout: Layout? = match type {
     :known(known) => known
@@ -64,12 +66,47 @@ fn lay_out_members<P: Owned, E>(
   describe: fn(P) -> Primitive fails E,
   rules: Rules,
 ) -> List<Member> fails Error | E {
+  claim if succeeds {
+    result.size == types.size and every i, member in result {
+      member.name == types[i].0 and member.layout.is_of(types[i].1, describe)
+    }
+  }
+
   var members = List<Member>(), names = Set<Str>()
-  for (name, type) in types {
+  for at, (name, type) in types {
+    invariant members.size == at and every i, member in members {
+      member.name == types[i].0 and member.layout.is_of(types[i].1, describe)
+    }
+
     if not names.add(name) { fail refusal(:duplicate_name(name)) }
     layout = of(type, describe, rules) catch Error(error) { fail error.inside(name) }
     members.push(Member { name, layout })
   }
 
   members
+}
+
+// Whether a layout has the same names, counts and primitives as a type, all the way down.
+pub spec fn Layout.is_of<P: Owned, E>(
+  self,
+  type: Type<P>,
+  describe: fn(P) -> Primitive fails E,
+) -> Bool {
+  match type {
+    :known(known) => identical(self, known)
+    :primitive(name) =>
+      describe(name) returns primitive and primitive.is_valid() and @is_primitive(primitive)
+    :array(item, count) =>
+      @shape is :array(array) and array.count == count and array.item.is_of(item, describe)
+    :record(types) => @shape is :record(fields)
+      and fields.size == types.size
+      and every i, field in fields {
+        field.name == types[i].0 and field.layout.is_of(types[i].1, describe)
+      }
+    :variant(types) => @shape is :variant(variant)
+      and variant.cases.size == types.size
+      and every i, case in variant.cases {
+        case.name == types[i].0 and case.layout.is_of(types[i].1, describe)
+      }
+  }
 }
