@@ -7,7 +7,7 @@ must only panic explicitly
 
 part parts/sizes, parts/shapes, parts/errors, parts/primitives, parts/records, parts/arrays
 part parts/variants, parts/tags, parts/niches, parts/reordering, parts/places
-part parts/numbers, parts/buffers, parts/values
+part parts/numbers, parts/buffers, parts/values, parts/extents
 
 // A type to lay out. P is the caller's own type for naming a primitive.
 pub type Type<P: Owned> =
@@ -43,14 +43,29 @@ pub fn of<P: Owned, E>(
     result.size <= rules.max_size and result.is_of(type, describe)
   }
 
+  // With reordering, the whole type is no larger than it is with every record in declared order.
+  claim if succeeds {
+    result.extent().shrinks(declared_extent(type, describe, rules), rules)
+  }
+
   layout: Layout? = match type {
     :known(known) => known
     :primitive(name) => primitive_layout(describe(name))
-    :record(fields) => record_layout(lay_out_members(fields, describe, rules), rules)
-    :variant(cases) => variant_layout(lay_out_members(cases, describe, rules), rules)
-    :array(item, count) => {
+    :record(types) => {
+      fields = lay_out_members(types, describe, rules)
+      proof record_shrinks(extents(fields), declared_extents(types, describe, rules), rules)
+      record_layout(fields, rules)
+    }
+    :variant(types) => {
+      cases = lay_out_members(types, describe, rules)
+      proof variant_shrinks(extents(cases), declared_extents(types, describe, rules), rules)
+      variant_layout(cases, rules)
+    }
+    :array(item_type, count) => {
       if count < 0 { fail refusal(:negative_count(count)) }
-      array_layout(of(item, describe, rules), count)
+      item = of(item_type, describe, rules)
+      proof array_shrinks(item.extent(), declared_extent(item_type, describe, rules), count, rules)
+      array_layout(item, count)
     }
   }
 
@@ -72,10 +87,18 @@ fn lay_out_members<P: Owned, E>(
     }
   }
 
+  claim if succeeds {
+    all_shrink(extents(result), declared_extents(types, describe, rules), rules)
+  }
+
   var members = List<Member>(), names = Set<Str>()
   for at, (name, type) in types {
     invariant members.size == at and every i, member in members {
       member.name == types[i].0 and member.layout.is_of(types[i].1, describe)
+    }
+
+    invariant every i, member in members {
+      member.layout.extent().shrinks(declared_extent(types[i].1, describe, rules), rules)
     }
 
     if not names.add(name) { fail refusal(:duplicate_name(name)) }

@@ -7,8 +7,7 @@ fn array_layout(item: Layout, count: Count) -> Layout? {
 
   claim (result is none) == (max(count, 1) * spacing > Int.max_value())
   claim if result is some(layout) {
-    layout.size == count * spacing
-      and layout.alignment == item.alignment
+    layout.extent() == array_extent(item.extent(), count)
       and layout.shape is :array(array)
       and array.count == count
       and identical(array.item, item)

@@ -12,10 +12,16 @@ fn widest_niche(fields: [Field]) -> Niche? {
     any field in fields { field.has_niche(niche) }
   }
 
+  claim every field in fields { value_count(field.layout.niche) <= value_count(result) }
+
   var widest: Niche? = none
   for at, field in fields {
     invariant if widest is some(niche) {
       any earlier in fields[..at] { earlier.has_niche(niche) }
+    }
+
+    invariant every earlier in fields[..at] {
+      value_count(earlier.layout.niche) <= value_count(widest)
     }
 
     niche = field.layout.niche else continue

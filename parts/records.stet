@@ -3,18 +3,19 @@ part of layout
 
 // Returns none if the size overflows.
 fn record_layout(members: [Member], rules: Rules) -> Layout? {
+  spec in_order = record_extent(extents(members))
+
   claim if result is some(record) { is_record_of(record, members) }
 
   // Reordering never makes a record larger, or makes one overflow.
   claim if result is some(record) {
-    record.size == declared_size(members)
-      or (rules.reorder_fields and record.size < declared_size(members))
+    record.extent().shrinks(in_order, rules)
   } else {
-    declared_size(members) > Int.max_value()
+    in_order.size > Int.max_value()
   }
 
-  in_order = List.filled_by(members.size, i => Size(i))
-  declared = place_fields(members, in_order)
+  proof only_empty_fields_end_at_0(extents(members))
+  declared = place_fields(members, List.filled_by(members.size, i => Size(i)))
   if rules.reorder_fields
       and compact_order(members) is some(order)
       and place_fields(members, order) is some(compact)
@@ -32,41 +33,36 @@ fn place_fields(members: [Member], order: [Size]) -> Layout? {
   proved require every i in 0..members.size { order.has(i) }
 
   spec is_declared = order.size == members.size and every at, i in order { i == at }
+  spec parts = extents(members)
 
-  claim if result is some(record) { is_record_of(record, members) }
+  claim if result is some(record) {
+    is_record_of(record, members)
+      and record.alignment == strictest_alignment(parts)
+      and value_count(record.niche) == most_spare(parts)
+  }
+
   claim if is_declared {
     if result is some(record) {
-      record.size == declared_size(members)
+      record.size == record_extent(parts).size
     } else {
-      declared_size(members) > Int.max_value()
+      record_extent(parts).size > Int.max_value()
     }
   }
 
   var fields = members.map(member => Field { name: member.name, offset: 0, layout: member.layout })
   var end: ByteCount = 0, alignment: Alignment = 1
   for at, i in order {
-    invariant are_placed(fields, members)
+    invariant are_placed(fields, members) and alignment <= strictest_alignment(parts)
     invariant if is_declared {
-      end == declared_end(members[..at]) and alignment == strictest_alignment(members[..at])
+      end == declared_end(parts[..at]) and alignment == strictest_alignment(parts[..at])
     }
 
     invariant every a in order[..at] { fields[a].fits_in(end, alignment) }
     invariant every a in order[..at] {
-      every b in order[..at] {
-        a == b
-          or are_apart(
-            fields[a].offset,
-            fields[a].layout.size,
-            fields[b].offset,
-            fields[b].layout.size,
-          )
-      }
+      every b in order[..at] { a == b or fields[a].is_apart_from(fields[b]) }
     }
 
-    prove declared_end(members[..min(at + 1, members.size)]) <= declared_end(members) by {
-      ends_grow(members, min(at + 1, members.size))
-    }
-
+    proof ends_grow(parts, min(at + 1, members.size))
     edit field = fields[i]
     field.offset = try align_up(end, field.layout.alignment)
     end = try add(field.offset, field.layout.size)
@@ -80,27 +76,4 @@ fn place_fields(members: [Member], order: [Size]) -> Layout? {
 
 spec fn is_record_of(record: Layout, members: [Member]) -> Bool {
   record.shape is :record(fields) and are_placed(fields, members)
-}
-
-// The size of a record whose members keep their order, with no upper limit.
-spec fn declared_size(members: [Member]) -> Int {
-  next_multiple(declared_end(members), strictest_alignment(members))
-}
-
-// Where the last member ends, in declared order.
-spec fn declared_end(members: [Member]) -> Int {
-  claim result >= 0
-
-  last = members.last() else return 0
-  next_multiple(declared_end(members[..members.size - 1]), last.layout.alignment) + last.layout.size
-}
-
-spec fn strictest_alignment(members: [Member]) -> Alignment {
-  last = members.last() else return 1
-  max(strictest_alignment(members[..members.size - 1]), last.layout.alignment)
-}
-
-proof fn ends_grow(members: [Member], count: Int) {
-  require 0 <= count <= members.size
-  claim declared_end(members[..count]) <= declared_end(members)
 }

@@ -47,11 +47,13 @@ pub spec fn are_apart(offset: Int, size: Int, other_offset: Int, other_size: Int
   offset + size <= other_offset or other_offset + other_size <= offset
 }
 
+pub spec fn Field.is_apart_from(self, other: Field) -> Bool {
+  are_apart(@offset, @layout.size, other.offset, other.layout.size)
+}
+
 pub spec fn is_sound_record(size: Int, alignment: Int, fields: [Field]) -> Bool {
   (every field in fields { field.fits_in(size, alignment) }) and every j in 0..fields.size {
-    every i in 0..j {
-      are_apart(fields[i].offset, fields[i].layout.size, fields[j].offset, fields[j].layout.size)
-    }
+    every i in 0..j { fields[i].is_apart_from(fields[j]) }
   }
 }
 

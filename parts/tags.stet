@@ -63,6 +63,7 @@ pub fn Variant.case_of(self, value: u64) -> Int? {
 // The tag's reserved numbers that no case has.
 fn Variant.spare_numbers(self) -> Niche? {
   claim if result is some(niche) { @leaves_unused(niche) }
+  claim value_count(result) == value_count(@tag.numbers()) - @tag.numbers_needed(@cases.size)
 
   needed = @tag.numbers_needed(@cases.size)
   if needed > @tag.last - @tag.first { return none }

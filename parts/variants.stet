@@ -28,6 +28,14 @@ fn own_tag(case_count: Size, least: TagSize) -> Tag {
 // Small payloads could also be fitted around a hidden tag. But whether they fit would depend on
 // where the niche is, so reordering the host's fields could make the variant larger.
 fn hidden_tag(members: [Member]) -> Tag? {
+  claim if result is some(tag) {
+    tag.host is some(host)
+      and host_among(extents(members)) == Int(host)
+      and members[host].layout.niche == tag.numbers()
+  } else {
+    host_among(extents(members)) is none
+  }
+
   host = try members.find_where(member => member.layout.size > 0)
   if members[host + 1..].any(member => member.layout.size > 0) { return none }
   niche = try members[host].layout.niche
@@ -38,8 +46,17 @@ fn hidden_tag(members: [Member]) -> Tag? {
 // Puts each payload at the first aligned offset after the tag, or at the start if the tag is
 // hidden. Returns none if the size overflows.
 fn variant_layout(members: [Member], rules: Rules) -> Layout? {
+  spec parts = extents(members)
+  spec expected = variant_extent(parts, rules.hide_tags, rules.min_tag_size)
+
   claim if result is some(layout) {
     layout.shape is :variant(variant) and are_placed(variant.cases, members)
+  }
+
+  claim if result is some(layout) {
+    layout.extent() == expected
+  } else {
+    expected.size > Int.max_value()
   }
 
   hidden = if rules.hide_tags { hidden_tag(members) } else { none }
@@ -48,7 +65,8 @@ fn variant_layout(members: [Member], rules: Rules) -> Layout? {
 
   var cases = List<Field>(), end = start, alignment: Alignment = max(start, 1)
   for at, member in members {
-    invariant are_placed(cases, members[..at]) and end >= start and alignment >= start
+    invariant are_placed(cases, members[..at]) and end == furthest_end(parts[..at], start)
+    invariant alignment == max(strictest_alignment(parts[..at]), start)
     invariant every case in cases {
       case.fits_in(end, alignment) and case.offset == next_multiple(start, case.layout.alignment)
     }
