@@ -28,6 +28,11 @@ test "each case has a number, and other numbers stand for nothing" {
   expect colors.case_of(u64.max_value()) is none
 }
 
+test "a case can be found by its name" {
+  switch = variant_of(lay_out(:variant([("off", empty()), ("on", empty())])))
+  expect switch.case_named("on") == 1 and switch.case_named("dim") is none
+}
+
 test "a variant is refused if its tag or its padding makes it overflow" {
   most = Int.max_value()
   expect lay_out(variant([sized(most - 1, 1), empty()])).size == most

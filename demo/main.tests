@@ -1,0 +1,12 @@
+import system { FakeLog, FakeStdout }
+
+test "the compact message is half the size, and its tag is in the humidity" {
+  var stdout = FakeStdout.new()
+  code = with Console = edit stdout, Log = FakeLog.new() { main() }
+  printed = stdout.out.utf8_lossy()
+  lines = printed.lines()
+  expect code == 0
+  expect lines.has("     0    32  as declared") and lines.has("     0    16  compact")
+  expect lines.has("    12     1      (hidden tag)") and lines.has("    12     1        humidity")
+  expect lines.last() == "A faulty sensor sends [0, 0, 0, 0, 0, 0, 0, 0, 0, 0, 0, 0, 102, 0, 0, 0]"
+}
