@@ -214,6 +214,7 @@ proof fn variant_shrinks(cases: [Extent], declared: [Extent], rules: Rules) {
   if rules.hide_tags and host_among(cases) is some(host) {
     after_tag_shrinks(cases, declared, 0, cases[host].spare - (cases.size - 1), rules)
   } else {
+    // Both versions have a tag of their own, and it has the same size in each.
     tag_size = tag_size_for(Size(min(cases.size, 1 << 48)), rules.min_tag_size)
     after_tag_shrinks(cases, declared, tag_size, pow256(tag_size) - cases.size, rules)
   }

@@ -15,15 +15,7 @@ fn widest_niche(fields: [Field]) -> Niche? {
   claim every field in fields { value_count(field.layout.niche) <= value_count(result) }
 
   var widest: Niche? = none
-  for at, field in fields {
-    invariant if widest is some(niche) {
-      any earlier in fields[..at] { earlier.has_niche(niche) }
-    }
-
-    invariant every earlier in fields[..at] {
-      value_count(earlier.layout.niche) <= value_count(widest)
-    }
-
+  for field in fields {
     niche = field.layout.niche else continue
     if widest is some(best) and best.last - best.first >= niche.last - niche.first { continue }
     widest = Niche { ..niche, offset: field.offset + niche.offset }

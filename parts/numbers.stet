@@ -50,13 +50,6 @@ fn write_number(edit bytes: [u8], number: u64, order: ByteOrder) {
     bytes[position(i, bytes.size, order)] = byte
     proof little_endian_push(done, byte)
     proof big_endian_join([byte], done)
-    prove low_bytes(bytes, bytes.size - i, order)
-      == if order is :big_endian { [byte] + done } else { done + [byte] }
-    prove number_in(low_bytes(bytes, bytes.size - i, order), order)
-      == byte * pow256(done.size) + number_in(done, order)
-    prove pow256(bytes.size - i) == 256 * pow256(done.size)
-    prove rest * pow256(done.size)
-      == (rest / 256) * pow256(bytes.size - i) + byte * pow256(done.size)
     rest /= 256
   }
 

@@ -30,15 +30,12 @@ pub fn Layout.locate(self, path: [Step]) -> Place? {
       and end.offset == place.offset
       and identical(end.layout, place.layout)
     invariant place.offset % place.layout.alignment == 0 and place.layout.alignment <= @alignment
-    invariant place.offset + place.layout.size <= @size
 
     inner = try place.layout.step(step)
     proof divides_stricter(inner.layout.alignment, place.layout.alignment)
-    proof sum_is_aligned(place.offset, place.layout.alignment, inner.offset, inner.layout.alignment)
     place = Place { offset: place.offset + inner.offset, layout: inner.layout }
   }
 
-  proof divides_stricter(place.layout.alignment, @alignment)
   place
 }
 
@@ -78,15 +75,6 @@ pub spec fn Layout.follow(self, path: [Step]) -> PathEnd? {
 proof fn divides_stricter(alignment: Alignment, stricter: Alignment) {
   require alignment <= stricter
   claim stricter % alignment == 0
-}
-
-proof fn sum_is_aligned(base: Int, stricter: Alignment, offset: Int, alignment: Alignment) {
-  require base >= 0,
-    offset >= 0,
-    base % stricter == 0,
-    stricter % alignment == 0,
-    offset % alignment == 0
-  claim (base + offset) % alignment == 0
 }
 
 // Two parts never overlap if their paths fork at a record or an array. The only others are a part

@@ -37,7 +37,6 @@ fn queues_by_alignment(members: [Member]) -> List<Queue> {
   var queues = List<Queue>()
   for i, member in reverse members {
     invariant are_positions(queues, members.size)
-    invariant every done in i..members.size { is_waiting(queues, done) }
 
     alignment = member.layout.alignment
     if queues.find_where(queue => queue.alignment == alignment) is some(at) {

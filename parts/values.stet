@@ -37,13 +37,7 @@ pub proof fn niche_is_never_taken(layout: Layout, buffer: [u8], at: Int, order: 
     } by {
       niche_is_never_taken(field.layout, buffer, at + field.offset, order)
     }
-    :array(array) => {
-      prove if array.count > 0 and layout.is_valid_at(buffer, at, order) {
-        array.item.is_valid_at(buffer, at + 0 * array.stride, order)
-      }
-
-      niche_is_never_taken(array.item, buffer, at, order)
-    }
+    :array(array) => niche_is_never_taken(array.item, buffer, at, order)
     :variant(variant) => prove every case in variant.cases {
       avoids_niche(case.layout, buffer, at + case.offset, order)
     } by {
