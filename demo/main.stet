@@ -32,6 +32,7 @@ fn show(name: Str, part: Layout, at: Int, depth: Int = 0) {
   print_row(at, part.size, depth, name)
   match part.shape {
     :primitive => {}
+    // allow(may-not-terminate): each call is for a part of the layout, which is finite.
     :array(array) => show("first of {array.count}", array.item, at, depth + 1)
     :record(fields) => for field in fields.sorted_by(field => field.offset) {
       show(field.name, field.layout, at + field.offset, depth + 1)

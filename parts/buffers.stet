@@ -4,7 +4,7 @@ part of layout
 
 // Returns the case that's stored, or none if the tag doesn't stand for one. It doesn't check the
 // rest of the payload.
-pub fn Variant.read_case(self, buffer: [u8], at: Size, order: ByteOrder) -> Int? {
+pub fn Variant.read_case(self, buffer: [u8], at: ByteCount, order: ByteOrder) -> Int? {
   require @tag.is_inside(buffer.size, at)
 
   start = at + @tag.offset
@@ -14,7 +14,7 @@ pub fn Variant.read_case(self, buffer: [u8], at: Size, order: ByteOrder) -> Int?
 
 // Stores a case's tag, and changes no other bytes. The host of a hidden tag has nothing to store,
 // since it's writing a valid payload that makes it the case.
-pub fn Variant.write_case(self, edit buffer: [u8], at: Size, case: Int, order: ByteOrder) {
+pub fn Variant.write_case(self, edit buffer: [u8], at: ByteCount, case: Int, order: ByteOrder) {
   require 0 <= case < @cases.size, @tag.is_inside(buffer.size, at)
 
   claim @is_tagged_as(case, buffer, at, order)
@@ -27,7 +27,7 @@ pub fn Variant.write_case(self, edit buffer: [u8], at: Size, case: Int, order: B
   write_number(edit buffer[start..start + @tag.size], number, order)
 }
 
-fn Tag.is_inside(self, buffer_size: Size, at: Size) -> Bool {
+fn Tag.is_inside(self, buffer_size: Size, at: ByteCount) -> Bool {
   @offset <= buffer_size - at and @size <= buffer_size - at - @offset
 }
 

@@ -8,6 +8,7 @@ data Queue { alignment: Alignment, waiting: List<Size> }
 // aligned. If every size is a multiple of its alignment, that's just a sort by alignment, which
 // leaves no gaps. Otherwise small members fill the gaps. Returns none if the size overflows.
 fn compact_order(members: [Member]) -> List<Size>? {
+  claim terminates
   claim if result is some(order) {
     order.all(i => i < members.size) and every i in 0..members.size { order.has(i) }
   }

@@ -35,7 +35,11 @@ fn Tag.numbers_needed(self, case_count: Size) -> Int {
   if @host is none { case_count } else { case_count - 1 }
 }
 
-pub fn Variant.case_named(self, name: Str) -> Int? { @cases.find_where(case => case.name == name) }
+pub fn Variant.case_named(self, name: Str) -> Int? {
+  claim if result is some(case) { 0 <= case < @cases.size }
+
+  @cases.find_where(case => case.name == name)
+}
 
 // Returns the number to store in the tag for a case, or none for the host of a hidden tag.
 pub fn Variant.tag_value(self, case: Int) -> u64? {

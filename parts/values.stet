@@ -60,7 +60,7 @@ pub proof fn case_reads_back(
   variant: Variant,
   case: Size,
   buffer: [u8],
-  at: Size,
+  at: ByteCount,
   order: ByteOrder,
 ) {
   require case < variant.cases.size, variant.tag.is_inside(buffer.size, at)
