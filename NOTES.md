@@ -1,5 +1,11 @@
 # Notes
 
+## Open questions
+- Should nesting have a limit? The spec gives none, so there's none, and a type that's nested some
+  tens of thousands deep runs out of stack, which is a panic.
+- "Reordering never makes a record larger" is taken to cover whole nested types too. That's why a tag
+  isn't hidden when two cases have payloads, though it could sometimes save bytes.
+
 ## Rules that must always hold
 1. Every field is aligned and lies inside its parent, however deeply it's nested.
 2. Writing one field never damages another that can exist at the same time, or a tag.
@@ -8,10 +14,16 @@
 4. Turning reordering on never makes a type larger, and never gets one refused.
 5. An invalid alignment or a size that overflows is refused, and never wraps or panics.
 6. A layout is of the type that was described: no field or case is lost, renamed or resized.
+7. Under one set of rules, a type has the same layout wherever it appears, so its bytes can be copied.
 
 ## Other rules
-- A tag is hidden only where exactly one case's payload takes any room. Fitting other payloads around
-  the tag would make a variant's size depend on the order of its fields, which breaks rule 4.
 - A record offers the niche that has the most values, or the first that was declared if they tie. Two
   niches are never combined, and padding is never used as one.
-- A record keeps its declared order unless reordering makes it strictly smaller.
+- The size of a record or a variant is a multiple of its alignment, and so is an array's stride. The
+  last item of an array has its padding too.
+- A part of no size is still aligned, and still counts toward its parent's alignment. An array of no
+  items offers no niche, and is refused if its item is.
+- A tag that isn't hidden is at offset 0, is aligned to its size, and numbers the cases from 0. Each
+  payload is at the first offset after it that suits that payload, and not at one shared offset as in a C union.
+- A variant may have no cases, and a primitive's unused range may have all of its values. Such a type
+  has no valid value, but is laid out like any other.
