@@ -91,6 +91,8 @@ fn lay_out_members<P: Owned, E>(
     all_shrink(extents(result), declared_extents(types, describe, rules), rules)
   }
 
+  claim if succeeds { have_distinct_names(result) }
+
   var members = List<Member>(), names = Set<Str>()
   for at, (name, type) in types {
     invariant members.size == at and every i, member in members {
@@ -100,6 +102,9 @@ fn lay_out_members<P: Owned, E>(
     invariant every i, member in members {
       member.layout.extent().shrinks(declared_extent(types[i].1, describe, rules), rules)
     }
+
+    invariant have_distinct_names(members)
+    invariant every i in 0..at { names.has(types[i].0) }
 
     if not names.add(name) { fail refusal(:duplicate_name(name)) }
     layout = of(type, describe, rules) catch Error(error) { fail error.inside(name) }

@@ -3,6 +3,8 @@ part of layout
 
 // Returns none if the size overflows.
 fn record_layout(members: [Member], rules: Rules) -> Layout? {
+  proved require have_distinct_names(members)
+
   spec in_order = record_extent(extents(members))
 
   claim if result is some(record) { is_record_of(record, members) }
@@ -31,6 +33,7 @@ fn record_layout(members: [Member], rules: Rules) -> Layout? {
 fn place_fields(members: [Member], order: [Size]) -> Layout? {
   require order.all(i => i < members.size)
   proved require every i in 0..members.size { order.has(i) }
+  proved require have_distinct_names(members)
 
   spec is_declared = order.size == members.size and every at, i in order { i == at }
   spec parts = extents(members)

@@ -18,6 +18,8 @@ pub type Layout {
   claim if @shape is :variant(variant) { is_sound_variant(@size, @alignment, variant) }
   // A niche comes from a part that every value has.
   claim if @niche is some(niche) { is_sound_niche(@size, @shape, niche) }
+  // No two fields of a record have one name.
+  claim if @shape is :record(fields) { are_distinct(fields.map(field => field.name)) }
 
 pub type Shape =
   | primitive
@@ -76,4 +78,14 @@ spec fn are_placed(fields: [Field], members: [Member]) -> Bool {
   fields.size == members.size and every i, member in members {
     fields[i].name == member.name and identical(fields[i].layout, member.layout)
   }
+}
+
+pub spec fn are_distinct(names: [Text]) -> Bool {
+  every j in 0..names.size {
+    every i in 0..j { names[i] != names[j] }
+  }
+}
+
+spec fn have_distinct_names(members: [Member]) -> Bool {
+  are_distinct(members.map(member => member.name))
 }

@@ -14,6 +14,8 @@ pub type Variant { pub readonly cases: List<Field>, pub readonly tag: Tag }
   claim every i, case in @cases {
     @tag.host == i or are_apart(case.offset, case.layout.size, @tag.offset, @tag.size)
   }
+  // No two cases have one name.
+  claim are_distinct(@cases.map(case => case.name))
 
 // An unsigned number of `size` bytes, at `offset` in its variant. A tag of no bytes is always 0.
 pub data Tag {

@@ -46,6 +46,8 @@ fn hidden_tag(members: [Member]) -> Tag? {
 // Puts each payload at the first aligned offset after the tag, or at the start if the tag is
 // hidden. Returns none if the size overflows.
 fn variant_layout(members: [Member], rules: Rules) -> Layout? {
+  proved require have_distinct_names(members)
+
   spec parts = extents(members)
   spec expected = variant_extent(parts, rules.hide_tags, rules.min_tag_size)
 

@@ -1,5 +1,5 @@
 import layout { Error, Type }
-import ./samples { extent, lay_out, offsets, record, sized, uint }
+import ./samples { Sample, extent, lay_out, offsets, record, sized, uint }
 
 test "fields in declared order are padded as C pads them" {
   padded = lay_out(record([uint(1), uint(8), uint(2)]))
@@ -44,6 +44,18 @@ test "a name can be used once in each record" {
     problem: :duplicate_name("a"),
     ..,
   }
+}
+
+test "a repeated name is refused however far it is from its twin" {
+  between = List.filled_by(each(1, 2, 2_000), i => ("f{i}", uint(1)))
+  members = [("a", uint(1))] + between + [("a", uint(2))]
+  type: Sample = each(:record(members), :variant(members))
+  expect lay_out(type) fails Error { path: [], problem: :duplicate_name("a") }
+}
+
+test "names that are only alike aren't repeats" {
+  members = ["a", "ab", "A", "a ", ""].map(name => (Text(name), uint(1)))
+  expect lay_out(:record(members)).size == 5 and lay_out(:variant(members)).size == 2
 }
 
 test "a refusal says where the fault is" {
