@@ -46,6 +46,12 @@ fn Layout.step(self, step: Step) -> Place? {
       and place.offset + place.layout.size <= @size
   }
 
+  // `follow` calls this too, so these are what say that a path leads to the part that it names.
+  claim if result is some(place) { @has_part(step, place) }
+  claim every place: Place {
+    if @has_part(step, place) { identical(result, place) }
+  }
+
   match step {
     :field(name) => if @shape is :record(fields) { place_named(fields, name) } else { none }
     :case(name) => if @shape is :variant(variant) { place_named(variant.cases, name) } else { none }
@@ -60,6 +66,23 @@ fn Layout.step(self, step: Step) -> Place? {
 fn place_named(fields: [Field], name: Str) -> Place? {
   field = fields[try fields.find_where(field => field.name == name)]
   Place { offset: field.offset, layout: field.layout }
+}
+
+// Whether a step names one of a layout's own parts, and this place is that part.
+pub spec fn Layout.has_part(self, step: Step, place: Place) -> Bool {
+  match step {
+    :field(name) => @shape is :record(fields) and any field in fields { field.is_at(name, place) }
+    :case(name) => @shape is :variant(variant)
+      and any case in variant.cases { case.is_at(name, place) }
+    :item(index) => @shape is :array(array)
+      and 0 <= index < array.count
+      and place.offset == index * array.stride
+      and identical(place.layout, array.item)
+  }
+}
+
+pub spec fn Field.is_at(self, name: Text, place: Place) -> Bool {
+  @name == name and @offset == place.offset and identical(@layout, place.layout)
 }
 
 pub spec data PathEnd { offset: Int, layout: Layout }

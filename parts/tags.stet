@@ -38,7 +38,10 @@ fn Tag.numbers_needed(self, case_count: Size) -> Int {
 }
 
 pub fn Variant.case_named(self, name: Str) -> Int? {
-  claim if result is some(case) { 0 <= case < @cases.size }
+  claim if result is some(case) { 0 <= case < @cases.size and @cases[case].name == name }
+  claim every i, case in @cases {
+    if case.name == name { result == i }
+  }
 
   @cases.find_where(case => case.name == name)
 }

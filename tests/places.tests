@@ -1,5 +1,5 @@
 import layout { Layout, Step }
-import ./samples { empty, lay_out, uint }
+import ./samples { empty, lay_out, sized, uint }
 
 fn message() -> Layout {
   point = layout.Type.record([("x", uint(2)), ("y", uint(2))])
@@ -27,6 +27,19 @@ test "a path that doesn't fit the type leads nowhere" {
   ]
 
   for path in paths { expect message().locate(path) is none }
+}
+
+test "a part is only found by its whole name" {
+  names: List<Text> = ["online", "upon", "On", "o", "on", ""]
+  members = List.filled_by(names.size, i => (names[i], sized(i, 1)))
+  (fields, cases) = (lay_out(:record(members)), lay_out(:variant(members)))
+  for i, name in names {
+    expect fields.locate([:field(name)])?.layout.size == i
+    expect cases.locate([:case(name)])?.layout.size == i
+  }
+
+  other = each("onl", "n", "ON", "on ", "online2")
+  expect fields.locate([:field(other)]) is none and cases.locate([:case(other)]) is none
 }
 
 test "the last item of the largest array can be found" {

@@ -33,6 +33,13 @@ test "a case can be found by its name" {
   expect switch.case_named("on") == 1 and switch.case_named("dim") is none
 }
 
+test "a case is only found by its whole name" {
+  names: List<Text> = ["online", "upon", "On", "o", "on", ""]
+  status = variant_of(lay_out(:variant(names.map(name => (name, empty())))))
+  for i, name in names { expect status.case_named(name) == i }
+  expect status.case_named(each("onl", "n", "ON", "on ", "online2")) is none
+}
+
 test "a variant is refused if its tag or its padding makes it overflow" {
   most = Int.max_value()
   expect lay_out(variant([sized(most - 1, 1), empty()])).size == most
