@@ -15,6 +15,7 @@
 5. An invalid alignment or a size that overflows is refused, and never wraps or panics.
 6. A layout is of the type that was described: no field or case is lost, renamed or resized.
 7. Under one set of rules, a type has the same layout wherever it appears, so its bytes can be copied.
+8. A valid type that fits is accepted.
 
 ## Other rules
 - A record offers the niche that has the most values, or the first that was declared if they tie. Two
@@ -22,7 +23,7 @@
 - The size of a record or a variant is a multiple of its alignment, and so is an array's stride. The
   last item of an array has its padding too.
 - A part of no size is still aligned, and still counts toward its parent's alignment. An array of no
-  items offers no niche, and is refused if its item is.
+  items offers no niche, and is refused if its item is, or if its stride would overflow.
 - A tag that isn't hidden is at offset 0, is aligned to its size, and numbers the cases from 0. Each
   payload is at the first offset after it that suits that payload, and not at one shared offset as in a C union.
 - A variant may have no cases, and a primitive's unused range may have all of its values. Such a type

@@ -7,7 +7,7 @@ must only panic explicitly
 
 part parts/sizes, parts/shapes, parts/errors, parts/primitives, parts/records, parts/arrays
 part parts/variants, parts/tags, parts/niches, parts/reordering, parts/places
-part parts/numbers, parts/buffers, parts/values, parts/extents
+part parts/numbers, parts/buffers, parts/values, parts/extents, parts/acceptance
 
 // A type to lay out. P is the caller's own type for naming a primitive.
 pub type Type<P: Owned> =
@@ -48,6 +48,14 @@ pub fn of<P: Owned, E>(
     result.extent().shrinks(declared_extent(type, describe, rules), rules)
   }
 
+  // A valid type that fits is accepted, and an invalid one never is. Only reordering can save a
+  // type that's too large in declared order.
+  spec is_valid = is_well_formed(type, describe)
+  spec fits = fits_as_declared(type, describe, rules)
+
+  claim if is_valid and fits { succeeds }
+  claim if succeeds { is_valid and (fits or rules.reorder_fields) }
+
   layout: Layout? = match type {
     :known(known) => known
     :primitive(name) => primitive_layout(describe(name))
@@ -65,6 +73,7 @@ pub fn of<P: Owned, E>(
       if count < 0 { fail refusal(:negative_count(count)) }
       item = of(item_type, describe, rules)
       proof array_shrinks(item.extent(), declared_extent(item_type, describe, rules), count, rules)
+      proof array_shrinks(item.extent(), declared_extent(item_type, describe, rules), 1, rules)
       array_layout(item, count)
     }
   }
@@ -93,6 +102,13 @@ fn lay_out_members<P: Owned, E>(
 
   claim if succeeds { have_distinct_names(result) }
 
+  spec are_valid = are_distinct(types.map(member => member.0))
+    and every member in types { is_well_formed(member.1, describe) }
+  spec all_fit = every member in types { fits_as_declared(member.1, describe, rules) }
+
+  claim if are_valid and all_fit { succeeds }
+  claim if succeeds { are_valid and (all_fit or rules.reorder_fields) }
+
   var members = List<Member>(), names = Set<Str>()
   for at, (name, type) in types {
     invariant members.size == at and every i, member in members {
@@ -105,6 +121,14 @@ fn lay_out_members<P: Owned, E>(
 
     invariant have_distinct_names(members)
     invariant every i in 0..at { names.has(types[i].0) }
+    invariant every seen in names {
+      any i in 0..at { types[i].0 == seen }
+    }
+
+    invariant every i in 0..at {
+      is_well_formed(types[i].1, describe)
+        and (fits_as_declared(types[i].1, describe, rules) or rules.reorder_fields)
+    }
 
     if not names.add(name) { fail refusal(:duplicate_name(name)) }
     layout = of(type, describe, rules) catch Error(error) { fail error.inside(name) }

@@ -1,4 +1,4 @@
-import layout { Error }
+import layout { Error, Rules }
 import ./samples { extent, lay_out, offsets, record, sized, uint }
 
 expect extent(lay_out(:array(uint(4), 3))) == (12, 4)
@@ -26,4 +26,15 @@ test "an array can be as long as its size allows" {
 
   // The item's size fits, but its stride doesn't.
   expect lay_out(:array(sized(most, 2), 1)) fails Error { problem: :too_large, .. }
+}
+
+test "a long array is accepted under any rules" {
+  rules = Rules { reorder_fields: each(false, true), hide_tags: each(false, true) }
+  count = each(1_001, 1 << 32, (1 << 61) - 1)
+  expect lay_out(:array(uint(4), count), rules).size == 4 * count
+}
+
+test "an array of no items is refused if its item is, or if its stride overflows" {
+  expect lay_out(:array(uint(3), 0)) fails Error { problem: :invalid_alignment(3), .. }
+  expect lay_out(:array(sized(Int.max_value(), 2), 0)) fails Error { problem: :too_large, .. }
 }
