@@ -49,7 +49,7 @@ needn't be a multiple of the alignment. The function may fail, and its failure p
 | `reorder_fields` | false | Fields are moved if that makes their record smaller. The one that needs the least padding goes next, and of those the most strictly aligned. The result isn't always the smallest possible. |
 | `hide_tags` | false | If just one case's payload takes any room, and it has an unused value for each other case, the tag goes there. Nested variants use the values that are left. |
 | `min_tag_size` | 0 | A tag that isn't hidden has at least this many bytes: 0, 1, 2, 4 or 8. |
-| `max_size` | 2^63 - 1 | A type is refused if it or any part of it is larger. |
+| `max_size` | 2^63 - 1 | A type is refused if it or any part of it is larger, even the item of an empty array. A `:known` layout counts as one part, so only its own size is checked. |
 
 `of` fails with an `Error` that has a path and a problem, and prints like `header.id: the alignment 3
 isn't a power of two`. It also refuses a negative size or count, a range that its primitive can't hold,

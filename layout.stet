@@ -29,7 +29,7 @@ pub data Rules {
   // A tag that isn't hidden is never smaller than this. At 0, a variant with one case needs none.
   min_tag_size: TagSize = 0,
   // A type is refused if it or any part of it is larger than this, such as a target's address
-  // space.
+  // space. A `:known` layout counts as one part, and the parts inside it aren't looked at.
   max_size: ByteCount = Int.max_value(),
 }
 
@@ -40,7 +40,7 @@ pub fn of<P: Owned, E>(
   rules: Rules = Rules {},
 ) -> Layout fails Error | E {
   claim if succeeds {
-    result.size <= rules.max_size and result.is_of(type, describe)
+    result.is_of(type, describe) and result.is_within(type, rules.max_size)
   }
 
   // With reordering, the whole type is no larger than it is with every record in declared order.
@@ -101,6 +101,9 @@ fn lay_out_members<P: Owned, E>(
   }
 
   claim if succeeds { have_distinct_names(result) }
+  claim if succeeds {
+    every i, member in result { member.layout.is_within(types[i].1, rules.max_size) }
+  }
 
   spec are_valid = are_distinct(types.map(member => member.0))
     and every member in types { is_well_formed(member.1, describe) }
@@ -119,6 +122,7 @@ fn lay_out_members<P: Owned, E>(
       member.layout.extent().shrinks(declared_extent(types[i].1, describe, rules), rules)
     }
 
+    invariant every i, member in members { member.layout.is_within(types[i].1, rules.max_size) }
     invariant have_distinct_names(members)
     invariant every i in 0..at { names.has(types[i].0) }
     invariant every seen in names {

@@ -31,3 +31,20 @@ pub spec fn fits_as_declared<P: Owned, E>(
     }
   }
 }
+
+// Whether a type's layout, and that of each part that the type describes, is within `max_size`. A
+// part can only be larger than the whole if it's in an array of no items.
+pub spec fn Layout.is_within<P: Owned>(self, type: Type<P>, max_size: Int) -> Bool {
+  claim if result { @size <= max_size }
+
+  @size <= max_size and match type {
+    :known(_) | :primitive(_) => true
+    :array(item, _) => @shape is :array(array) and array.item.is_within(item, max_size)
+    :record(types) => @shape is :record(fields)
+      and fields.size == types.size
+      and every i, field in fields { field.layout.is_within(types[i].1, max_size) }
+    :variant(types) => @shape is :variant(variant)
+      and variant.cases.size == types.size
+      and every i, case in variant.cases { case.layout.is_within(types[i].1, max_size) }
+  }
+}

@@ -1,5 +1,5 @@
 import layout { Error, Rules }
-import ./samples { bool, lay_out, offsets, optional, record, uint }
+import ./samples { bool, lay_out, offsets, optional, record, sized, uint }
 
 test "a type can be as large as max_size, and no larger" {
   rules = Rules { max_size: 16 }
@@ -15,6 +15,14 @@ test "a type can be as large as max_size, and no larger" {
   }
 
   expect lay_out(:known(lay_out(uint(32))), rules) fails Error { problem: :too_large, .. }
+}
+
+test "max_size applies to the item of an empty array, unless that's inside a known layout" {
+  rules = Rules { max_size: 16, reorder_fields: each(false, true) }
+  item = sized(100, 1)
+  expect lay_out(:array(item, 0), rules) fails Error { problem: :too_large, .. }
+  expect lay_out(:array(:known(lay_out(item)), 0), rules) fails Error { problem: :too_large, .. }
+  expect lay_out(:known(lay_out(:array(item, 0))), rules).size == 0
 }
 
 test "max_size applies to the size after reordering" {
