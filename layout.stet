@@ -56,6 +56,20 @@ pub fn of<P: Owned, E>(
   claim if is_valid and fits { succeeds }
   claim if succeeds { is_valid and (fits or rules.reorder_fields) }
 
+  // Each part has the layout that it would have by itself, so a type has the same one wherever it
+  // appears.
+  claim if succeeds and type is :array(item, _) {
+    result.shape is :array(array)
+      and of(item, describe, rules) returns alone
+      and identical(array.item, alone)
+  }
+
+  claim if succeeds and type is :record(types) | :variant(types) {
+    every i, part in result.named_parts() {
+      of(types[i].1, describe, rules) returns alone and identical(part.layout, alone)
+    }
+  }
+
   layout: Layout? = match type {
     :known(known) => known
     :primitive(name) => primitive_layout(describe(name))
@@ -105,6 +119,12 @@ fn lay_out_members<P: Owned, E>(
     every i, member in result { member.layout.is_within(types[i].1, rules.max_size) }
   }
 
+  claim if succeeds {
+    every i, member in result {
+      of(types[i].1, describe, rules) returns alone and identical(member.layout, alone)
+    }
+  }
+
   spec are_valid = are_distinct(types.map(member => member.0))
     and every member in types { is_well_formed(member.1, describe) }
   spec all_fit = every member in types { fits_as_declared(member.1, describe, rules) }
@@ -123,6 +143,10 @@ fn lay_out_members<P: Owned, E>(
     }
 
     invariant every i, member in members { member.layout.is_within(types[i].1, rules.max_size) }
+    invariant every i, member in members {
+      of(types[i].1, describe, rules) returns alone and identical(member.layout, alone)
+    }
+
     invariant have_distinct_names(members)
     invariant every i in 0..at { names.has(types[i].0) }
     invariant every seen in names {

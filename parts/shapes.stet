@@ -37,6 +37,15 @@ pub data Array { item: Layout, count: Count, stride: ByteCount }
 // A field that doesn't have an offset yet.
 data Member { name: Text, layout: Layout }
 
+// A record's fields, or a variant's payloads.
+pub spec fn Layout.named_parts(self) -> [Field] {
+  match @shape {
+    :record(fields) => fields
+    :variant(variant) => variant.cases
+    :primitive | :array(_) => []
+  }
+}
+
 // Whether a field is aligned and inside a parent that has this size and alignment.
 pub spec fn Field.fits_in(self, size: Int, alignment: Int) -> Bool {
   @offset % @layout.alignment == 0

@@ -147,5 +147,6 @@ test "a type has the same layout wherever it appears" (
     alone = lay_out(type, rules)
     expect lay_out(record(types), rules).locate([:field("{i}")])?.layout == alone
     expect lay_out(variant(types), rules).locate([:case("{i}")])?.layout == alone
+    expect lay_out(:array(type, 2), rules).locate([:item(1)])?.layout == alone
   }
 }
