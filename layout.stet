@@ -104,58 +104,35 @@ fn lay_out_members<P: Owned, E>(
   describe: fn(P) -> Primitive fails E,
   rules: Rules,
 ) -> List<Member> fails Error | E {
-  claim if succeeds {
-    result.size == types.size and every i, member in result {
-      member.name == types[i].0 and member.layout.is_of(types[i].1, describe)
-    }
-  }
-
-  claim if succeeds {
-    all_shrink(extents(result), declared_extents(types, describe, rules), rules)
-  }
-
-  claim if succeeds { have_distinct_names(result) }
-  claim if succeeds {
-    every i, member in result { member.layout.is_within(types[i].1, rules.max_size) }
-  }
-
-  claim if succeeds {
-    every i, member in result {
-      of(types[i].1, describe, rules) returns alone and identical(member.layout, alone)
-    }
-  }
-
   spec are_valid = are_distinct(types.map(member => member.0))
     and every member in types { is_well_formed(member.1, describe) }
   spec all_fit = every member in types { fits_as_declared(member.1, describe, rules) }
 
   claim if are_valid and all_fit { succeeds }
   claim if succeeds { are_valid and (all_fit or rules.reorder_fields) }
+  claim if succeeds { result.size == types.size and have_distinct_names(result) }
+  claim if succeeds {
+    every i, member in result {
+      member.name == types[i].0
+        and member.layout.is_right_for(types[i].1, describe, rules)
+        and of(types[i].1, describe, rules) returns alone
+        and identical(member.layout, alone)
+    }
+  }
 
   var members = List<Member>(), names = Set<Str>()
   for at, (name, type) in types {
-    invariant members.size == at and every i, member in members {
-      member.name == types[i].0 and member.layout.is_of(types[i].1, describe)
-    }
-
+    invariant members.size == at and have_distinct_names(members)
     invariant every i, member in members {
-      member.layout.extent().shrinks(declared_extent(types[i].1, describe, rules), rules)
+      member.name == types[i].0
+        and member.layout.is_right_for(types[i].1, describe, rules)
+        and of(types[i].1, describe, rules) returns alone
+        and identical(member.layout, alone)
     }
 
-    invariant every i, member in members { member.layout.is_within(types[i].1, rules.max_size) }
-    invariant every i, member in members {
-      of(types[i].1, describe, rules) returns alone and identical(member.layout, alone)
-    }
-
-    invariant have_distinct_names(members)
     invariant every i in 0..at { names.has(types[i].0) }
     invariant every seen in names {
       any i in 0..at { types[i].0 == seen }
-    }
-
-    invariant every i in 0..at {
-      is_well_formed(types[i].1, describe)
-        and (fits_as_declared(types[i].1, describe, rules) or rules.reorder_fields)
     }
 
     if not names.add(name) { fail refusal(:duplicate_name(name)) }
@@ -164,6 +141,20 @@ fn lay_out_members<P: Owned, E>(
   }
 
   members
+}
+
+// What `of` claims when it succeeds, gathered up for the proof about a type's members.
+spec fn Layout.is_right_for<P: Owned, E>(
+  self,
+  type: Type<P>,
+  describe: fn(P) -> Primitive fails E,
+  rules: Rules,
+) -> Bool {
+  @is_of(type, describe)
+    and @is_within(type, rules.max_size)
+    and @extent().shrinks(declared_extent(type, describe, rules), rules)
+    and is_well_formed(type, describe)
+    and (fits_as_declared(type, describe, rules) or rules.reorder_fields)
 }
 
 // Whether a layout has the same names, counts and primitives as a type, all the way down.
