@@ -56,6 +56,8 @@ pub fn of<P: Owned, E>(
   claim if is_valid and fits { succeeds }
   claim if succeeds { is_valid and (fits or rules.reorder_fields) }
 
+  claim if succeeds and type is not :known(_) { result.obeys(rules) }
+
   // Each part has the layout that it would have by itself, so a type has the same one wherever it
   // appears.
   claim if succeeds and type is :array(item, _) {
@@ -141,6 +143,20 @@ fn lay_out_members<P: Owned, E>(
   }
 
   members
+}
+
+// Whether a layout's own fields or tag are where the rules ask for them. Other programs that share
+// its bytes rely on this, and a layout of the right size could still break it.
+pub spec fn Layout.obeys(self, rules: Rules) -> Bool {
+  match @shape {
+    :record(fields) => rules.reorder_fields or are_in_declared_order(fields)
+    :variant(variant) => if variant.tag.host is none {
+      variant.has_own_tag(rules.min_tag_size)
+    } else {
+      rules.hide_tags
+    }
+    :primitive | :array(_) => true
+  }
 }
 
 // What `of` claims when it succeeds, gathered up for the proof about a type's members.

@@ -7,7 +7,7 @@ fn record_layout(members: [Member], rules: Rules) -> Layout? {
 
   spec in_order = record_extent(extents(members))
 
-  claim if result is some(record) { is_record_of(record, members) }
+  claim if result is some(record) { is_record_of(record, members) and record.obeys(rules) }
 
   // Reordering never makes a record larger, or makes one overflow.
   claim if result is some(record) {
@@ -52,12 +52,21 @@ fn place_fields(members: [Member], order: [Size]) -> Layout? {
     }
   }
 
+  claim if is_declared and result is some(record) and record.shape is :record(placed) {
+    are_in_declared_order(placed)
+  }
+
   var fields = members.map(member => Field { name: member.name, offset: 0, layout: member.layout })
   var end: ByteCount = 0, alignment: Alignment = 1
   for at, i in order {
     invariant are_placed(fields, members) and alignment <= strictest_alignment(parts)
     invariant if is_declared {
       end == declared_end(parts[..at]) and alignment == strictest_alignment(parts[..at])
+    }
+
+    invariant if is_declared {
+      end == end_before(fields, at)
+        and every a in 0..at { fields[a].starts_after(end_before(fields, a)) }
     }
 
     invariant every a in order[..at] { fields[a].fits_in(end, alignment) }
@@ -79,4 +88,17 @@ fn place_fields(members: [Member], order: [Size]) -> Layout? {
 
 spec fn is_record_of(record: Layout, members: [Member]) -> Bool {
   record.shape is :record(fields) and are_placed(fields, members)
+}
+
+// Whether each field is at the first aligned offset after the one that was declared before it.
+pub spec fn are_in_declared_order(fields: [Field]) -> Bool {
+  every i, field in fields { field.starts_after(end_before(fields, i)) }
+}
+
+pub spec fn end_before(fields: [Field], position: Int) -> Int {
+  if 0 < position <= fields.size {
+    fields[position - 1].offset + fields[position - 1].layout.size
+  } else {
+    0
+  }
 }

@@ -53,6 +53,11 @@ pub spec fn Field.fits_in(self, size: Int, alignment: Int) -> Bool {
     and @offset + @layout.size <= size
 }
 
+// Whether a field is at the first aligned offset that isn't before `end`.
+pub spec fn Field.starts_after(self, end: Int) -> Bool {
+  @offset % @layout.alignment == 0 and end <= @offset < end + @layout.alignment
+}
+
 // Whether two runs of bytes are such that one ends before the other starts.
 pub spec fn are_apart(offset: Int, size: Int, other_offset: Int, other_size: Int) -> Bool {
   offset + size <= other_offset or other_offset + other_size <= offset

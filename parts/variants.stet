@@ -6,6 +6,11 @@ pub type TagSize = Int where it is 0 | 1 | 2 | 4 | 8
 fn tag_size_for(case_count: Size, least: TagSize) -> TagSize {
   claim result >= least and case_count - 1 <= largest_number(result)
 
+  // No smaller size would do. `variant_extent` calls this too, so it can't catch a wasteful one.
+  claim every size: TagSize {
+    if least <= size < result { case_count > pow256(size) }
+  }
+
   needed: TagSize = match case_count {
     0..=1 => 0
     2..=0x100 => 1
@@ -52,7 +57,7 @@ fn variant_layout(members: [Member], rules: Rules) -> Layout? {
   spec expected = variant_extent(parts, rules.hide_tags, rules.min_tag_size)
 
   claim if result is some(layout) {
-    layout.shape is :variant(variant) and are_placed(variant.cases, members)
+    layout.shape is :variant(variant) and are_placed(variant.cases, members) and layout.obeys(rules)
   }
 
   claim if result is some(layout) {
@@ -83,4 +88,11 @@ fn variant_layout(members: [Member], rules: Rules) -> Layout? {
   variant = Variant { cases, tag }
   niche = variant.spare_numbers()
   Layout { size, alignment, shape: Frozen.of(Shape.variant(variant)), niche }
+}
+
+// Whether the tag comes first and numbers the cases from 0, with each payload right after it.
+pub spec fn Variant.has_own_tag(self, min_size: TagSize) -> Bool {
+  @tag.offset == 0
+    and @tag.size >= min_size
+    and every i, case in @cases { @tag_value(i) == u64(i) and case.starts_after(@tag.size) }
 }
