@@ -7,6 +7,12 @@ part of layout
 pub fn Variant.read_case(self, buffer: [u8], at: ByteCount, order: ByteOrder) -> Int? {
   require @tag.is_inside(buffer.size, at)
 
+  // A damaged tag is never taken for a case. The host is only found if the number isn't reserved.
+  claim if result is some(case) { @is_tagged_as(case, buffer, at, order) }
+  claim if result is some(case) and @tag.host == case {
+    @tag.numbers().is_avoided(buffer, at, order)
+  }
+
   start = at + @tag.offset
   number = read_number(buffer[start..start + @tag.size], order) else return try @tag.host
   @case_of(number)

@@ -88,3 +88,12 @@ pub spec fn Variant.leaves_unused(self, niche: Niche) -> Bool {
     and niche.first >= @tag.first + @tag.numbers_needed(@cases.size)
     and niche.last <= @tag.last
 }
+
+// A number stands for a case only if it's that case's own, or the case is the host and the number
+// isn't reserved. `tag_value` claims the other direction.
+pub proof fn numbers_stand_for_their_own_cases(variant: Variant, value: u64) {
+  spec is_reserved = variant.tag.first <= value <= variant.tag.last
+
+  claim if is_reserved and variant.case_of(value) is some(case) { variant.tag_value(case) == value }
+  claim if not is_reserved { variant.case_of(value) == variant.tag.host }
+}

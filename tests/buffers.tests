@@ -40,5 +40,15 @@ test "every byte of a wide niche counts" {
   expect cases.read_case(buffer, 0, order) == 1
 }
 
+test "a wide tag that's damaged in any byte stands for no case" {
+  order = each(ByteOrder.all)
+  cases = variant_of(lay_out(plain_enum(3), Rules { min_tag_size: 8 }))
+  var buffer = List.filled(11, u8(0xff))
+  cases.write_case(edit buffer, 2, 1, order)
+  expect cases.read_case(buffer, 2, order) == 1
+  buffer[each(2..10)] = 3
+  expect cases.read_case(buffer, 2, order) is none
+}
+
 expect cases_of(plain_enum(1)).read_case([], 0, :little_endian) == 0
 expect cases_of(plain_enum(0)).read_case([], 0, :little_endian) is none
