@@ -1,7 +1,7 @@
 // Tries generated types under every kind of rule, by using their layouts as a caller would.
 import layout { ByteOrder, Layout, Primitive, Rules, Step, TagSize, Unused }
 import random
-import ./samples { Sample, empty, lay_out, record, variant }
+import ./samples { Sample, empty, lay_out, optional, record, uint, variant }
 
 // Several of these have very few unused values, or a size that isn't a multiple of the alignment.
 table Leaf | size: Int | alignment: Int | first_unused: u64 | unused_count: u64 {
@@ -18,22 +18,33 @@ table Leaf | size: Int | alignment: Int | first_unused: u64 | unused_count: u64 
 
 type Few = Int where 0 <= it <= 3
 
-// `optional` and `among_empty` make variants that could hide a tag much more common.
+data Style { reorder_fields: Bool, hide_tags: Bool, min_tag_size: TagSize }
+
+// `among_empty` makes variants that could hide a tag much more common.
 type Sketch =
   | leaf(Leaf)
   | fields(List<Sketch>)
   | items(Sketch, Few)
   | cases(Sketch, List<Sketch>)
   | among_empty(Few, Sketch, Few)
+  // A part that's laid out beforehand, under rules of its own.
+  | known(Sketch, Style)
 
-fn sample(sketch: Sketch) -> Sample {
+fn sample(sketch: Sketch) -> Sample { build(sketch, spell_out: false) }
+
+// With `spell_out`, each known layout is replaced by the type that it was made from.
+fn build(sketch: Sketch, spell_out: Bool) -> Sample {
   match sketch {
     :leaf(leaf) => :primitive(facts(leaf))
-    :fields(fields) => record(fields.map(sample))
-    :items(item, count) => :array(sample(item), count)
-    :cases(first, rest) => variant([sample(first)] + rest.map(sample))
+    :fields(fields) => record(fields.map(field => build(field, spell_out)))
+    :items(item, count) => :array(build(item, spell_out), count)
+    :cases(first, rest) =>
+      variant([build(first, spell_out)] + rest.map(case => build(case, spell_out)))
     :among_empty(before, host, after) =>
-      variant(List.filled(before, empty()) + [sample(host)] + List.filled(after, empty()))
+      variant(List.filled(before, empty()) + [build(host, spell_out)] + List.filled(after, empty()))
+    :known(part, _) if spell_out => build(part, spell_out)
+    :known(part, Style { reorder_fields, hide_tags, min_tag_size }) =>
+      :known(lay_out(build(part, spell_out), Rules { reorder_fields, hide_tags, min_tag_size }))
   }
 }
 
@@ -60,7 +71,7 @@ type Store {
 fn Store.write(edit self, type: Sample, path: List<Step>) {
   place = @root.locate(path) else panic("a part is missing")
   match type {
-    :known(_) => panic("no sketch has one")
+    :known(_) => panic("it should have been spelled out")
     :primitive(primitive) => {
       expect place.offset % primitive.alignment == 0 and @root.alignment % primitive.alignment == 0
       bytes = valid_bytes(primitive, @order, edit @rng)
@@ -97,8 +108,8 @@ test "a stored value reads back whole, whatever the buffer held before" (
   order: ByteOrder,
   seed: u32,
 ) {
-  type = sample(sketch)
-  root = lay_out(type, Rules { reorder_fields, hide_tags, min_tag_size })
+  type = build(sketch, spell_out: true)
+  root = lay_out(sample(sketch), Rules { reorder_fields, hide_tags, min_tag_size })
   var rng = random.new(seed)
   var buffer = List.filled_by(root.size, _ => u8(rng.below(256)))
 
@@ -149,4 +160,16 @@ test "a type has the same layout wherever it appears" (
     expect lay_out(variant(types), rules).locate([:case("{i}")])?.layout == alone
     expect lay_out(:array(type, 2), rules).locate([:item(1)])?.layout == alone
   }
+}
+
+test "a known layout can stand in for the type that it was made from" (
+  sketch: Sketch,
+  style: Style,
+) {
+  Style { reorder_fields, hide_tags, min_tag_size } = style
+  rules = Rules { reorder_fields, hide_tags, min_tag_size }
+  type = sample(sketch)
+  known: Sample = :known(lay_out(type, rules))
+  expect lay_out(record([uint(1), optional(known)]), rules)
+    == lay_out(record([uint(1), optional(type)]), rules)
 }
