@@ -90,9 +90,10 @@ fn variant_layout(members: [Member], rules: Rules) -> Layout? {
   Layout { size, alignment, shape: Frozen.of(Shape.variant(variant)), niche }
 }
 
-// Whether the tag comes first and numbers the cases from 0, with each payload right after it.
+// Whether the tag comes first, is as small as it may be and numbers the cases from 0, with each
+// payload right after it.
 pub spec fn Variant.has_own_tag(self, min_size: TagSize) -> Bool {
   @tag.offset == 0
-    and @tag.size >= min_size
+    and @tag.size == tag_size_for(@cases.size, min_size)
     and every i, case in @cases { @tag_value(i) == u64(i) and case.starts_after(@tag.size) }
 }
