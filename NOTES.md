@@ -5,6 +5,9 @@
   tens of thousands deep runs out of stack, which is a panic.
 - "Reordering never makes a record larger" is taken to cover whole nested types too. That's why a tag
   isn't hidden when two cases have payloads, though it could sometimes save bytes.
+- Should `max_size` reach inside a `:known` layout? It doesn't, so an array of no items of 100 bytes is
+  refused under a limit of 16 when it's described, but accepted as a known layout. Such an item takes no
+  room, so no offset or size of a stored value can pass the limit.
 
 ## Rules that must always hold
 1. Every field is aligned and lies inside its parent, however deeply it's nested.
@@ -28,3 +31,6 @@
   payload is at the first offset after it that suits that payload, and not at one shared offset as in a C union.
 - A variant may have no cases, and a primitive's unused range may have all of its values. Such a type
   has no valid value, but is laid out like any other.
+- A type with several faults gets the error for the first, going through its members in declared order.
+  A name is checked before its type, a count before its item, and a type's size after its parts. An
+  error's path has nothing for an array.

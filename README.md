@@ -75,17 +75,42 @@ A `Layout` has a `size`, an `alignment` and a `shape`, which has its parts in de
 - Different fields of a record, different items of an array, and anything inside them never overlap. A
   tag overlaps no payload but its host's.
 - A variant that has a case's tag and a valid payload reads back as that case, so a hidden tag never
-  collides with a valid payload. `write_case` stores that tag, and changes no other bytes.
-- If a type is laid out with and without reordering, the reordered one is no larger. That includes the
-  effect on nested arrays and hidden tags.
-- A layout has the names, counts and primitives that were described, and is within `max_size`. So no
-  layout has an invalid alignment, and no size wraps around.
+  collides with a valid payload. `write_case` stores that tag, and changes no other bytes. `read_case`
+  only gives a case whose tag is there, or the host if the number isn't reserved for the tag.
+- A layout has the names, counts and primitives that were described. No two fields or cases have one
+  name, and `locate` and `case_named` find the part that has exactly that name whenever there is one.
+- A type that has an invalid primitive, a negative count or a repeated name is always refused. Any other
+  is accepted if, in declared order, it and its parts are within `max_size` and no array's stride
+  overflows. Without reordering, those are the only types that are accepted.
+- A layout and each part that was described are within `max_size`, and no size wraps around. The parts
+  inside a `:known` layout may be larger, but only in an array of no items.
+- Turning reordering on never makes a type larger, and never gets one refused. That includes the effect
+  on nested arrays and hidden tags.
+- Without reordering, each field is at the first aligned offset after the one before. A tag is only
+  hidden if the rules allow it. Any other comes first, numbers the cases from 0, and has the smallest
+  size that the cases and `min_tag_size` allow.
+- Each field, payload and item has the layout that its type would have by itself under the same rules.
 - No index or sum in the package can panic, if each call meets its `require`.
 
-The proofs take your word for which values are unused. Those about `of` are checked for a type whose
-primitives are their own descriptions, which covers any facts that your function could give.
+### Where the proofs stop
+- They're about calls that return, so they don't rule out running out of stack or memory.
+- They take your word for which values are unused, and don't cover the code that writes your payloads.
+- Those about `of` are checked for a type whose primitives are their own descriptions, with a function
+  that can fail and with one that can't. That covers any facts that your function could give, as long
+  as it always gives the same ones for a primitive.
+- A `:known` layout keeps the order and the tags that its own rules gave it.
 
-These are only tested: that `of` accepts the types that it should, with or without reordering; which
-error it gives; that names are unique and `locate` picks the part that's named; that a type has the same
-layout wherever it appears; and how much reordering saves. The tests also store and read back values of
-generated types, and lay out a record with a million fields.
+### Checked at run time
+`tag_value` and `write_case` panic if the case doesn't exist. `read_case` and `write_case` panic if the
+buffer doesn't hold the tag.
+
+### Only tested
+- Which error a refused type gets, with its path and its message, and that your own failure passes through.
+- The order that reordering chooses, and so how much it saves, and whether it rescues a type that's too
+  large in declared order.
+- Which niche a record offers when several tie, and the order of a hidden tag's numbers.
+- Speed and depth: test/large.stet lays out a million fields, a million cases and 5,000 levels.
+
+The tests compare whole layouts and errors with a plain model (tests/model.tests), on random types that
+have `:known` parts, invalid primitives and sizes near overflow. They also store and read back values of
+generated types.
