@@ -16,6 +16,8 @@ pub type Layout {
   claim if @shape is :array(array) { is_sound_array(@size, @alignment, array) }
   // A variant's tag and payloads are aligned and lie inside it.
   claim if @shape is :variant(variant) { is_sound_variant(@size, @alignment, variant) }
+  // Values can be stored one after another and stay aligned. Only a primitive may need a gap.
+  claim @shape is :primitive or @size % @alignment == 0
   // A niche comes from a part that every value has.
   claim if @niche is some(niche) { is_sound_niche(@size, @shape, niche) }
   // No two fields of a record have one name.
