@@ -73,7 +73,7 @@ A `Layout` has a `size`, an `alignment` and a `shape`, which has its parts in de
 ## What's proved
 - Every part is aligned and lies inside the whole, however deeply it's nested.
 - The size of a record, an array or a variant is a multiple of its alignment, so values of it can be
-  stored one after another.
+  stored one after another. An array's stride is its item's size, rounded up to its alignment.
 - Different fields of a record, different items of an array, and anything inside them never overlap. A
   tag overlaps no payload but its host's.
 - A variant that has a case's tag and a valid payload reads back as that case, so a hidden tag never

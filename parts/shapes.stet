@@ -12,7 +12,7 @@ pub type Layout {
 }
   // A record's fields are aligned, lie inside it and don't overlap.
   claim if @shape is :record(fields) { is_sound_record(@size, @alignment, fields) }
-  // The same goes for an array's items.
+  // The same goes for an array's items, which are as close together as their alignment allows.
   claim if @shape is :array(array) { is_sound_array(@size, @alignment, array) }
   // A variant's tag and payloads are aligned and lie inside it.
   claim if @shape is :variant(variant) { is_sound_variant(@size, @alignment, variant) }
@@ -78,7 +78,7 @@ pub spec fn is_sound_record(size: Int, alignment: Int, fields: [Field]) -> Bool 
 pub spec fn is_sound_array(size: Int, alignment: Int, array: Array) -> Bool {
   array.stride % array.item.alignment == 0
     and array.item.alignment == alignment
-    and array.item.size <= array.stride
+    and array.item.size <= array.stride < array.item.size + alignment
     and array.count * array.stride <= size
 }
 
