@@ -111,7 +111,7 @@ buffer doesn't hold the tag.
 - The order that reordering chooses, and so how much it saves, and whether it rescues a type that's too
   large in declared order.
 - Which niche a record offers when several tie, and the order of a hidden tag's numbers.
-- Speed and depth: test/large.stet lays out a million fields, a million cases and 5,000 levels.
+- Speed and depth: test/large.stet lays out a million fields, a million cases and 10,000 levels.
 
 The tests compare whole layouts and errors with a plain model (tests/model.tests), on random types that
 have `:known` parts, invalid primitives and sizes near overflow. They also store and read back values of

@@ -4,7 +4,7 @@ import layout { Primitive, Rules, Type }
 
 const rules = Rules { reorder_fields: true, hide_tags: true }
 const width = 1_000_000
-const depth = 5_000
+const depth = 10_000  // README.md promises this many levels.
 
 fn lay_out(type: Type<Primitive>) -> layout.Layout {
   layout.of(type, primitive => primitive, rules)
@@ -16,6 +16,33 @@ fn check(what: Str, size: Int, expected: Int) {
   if size != expected { panic("{what} takes {size} bytes, and not {expected}") }
 }
 
+fn nest(
+  take innermost: Type<Primitive>,
+  wrap: fn(take Type<Primitive>) -> Type<Primitive>,
+) -> Type<Primitive> {
+  var nested = innermost
+  for _ in 0..depth { nested = wrap(nested) }
+  nested
+}
+
+fn with_flag(take inner: Type<Primitive>) -> Type<Primitive> {
+  :record([("inner", inner), ("flag", sized(1, 1))])
+}
+
+fn or_byte(take inner: Type<Primitive>) -> Type<Primitive> {
+  :variant([("inner", inner), ("byte", sized(1, 1))])
+}
+
+fn check_deep_refusal() {
+  _ = lay_out(nest(sized(1, 3), with_flag)) catch error {
+    if error == layout.Error { path: List.filled(depth, "inner"), problem: :invalid_alignment(3) } {
+      return
+    }
+  }
+
+  panic("a deep fault wasn't refused with its whole path")
+}
+
 fn main() {
   // Each of the small fields in the second half has to fill a gap in the first.
   members =
@@ -23,9 +50,10 @@ fn main() {
   check("a wide record", lay_out(:record(members)).size, 8 * width)
   check("a wide variant", lay_out(:variant(members)).size, 32)
 
-  var nested = sized(1, 1)
-  for _ in 0..depth { nested = :record([("inner", nested), ("flag", sized(1, 1))]) }
-  check("a deep record", lay_out(nested).size, depth + 1)
+  check("a deep record", lay_out(nest(sized(1, 1), with_flag)).size, depth + 1)
+  check("a deep variant", lay_out(nest(sized(1, 1), or_byte)).size, depth + 1)
+  check("a deep array", lay_out(nest(sized(3, 4), item => :array(item, 1))).size, 4)
+  check_deep_refusal()
 
   // Nothing recurses into a known layout, so this can go much deeper.
   var chain = lay_out(sized(1, 1))
