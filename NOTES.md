@@ -1,6 +1,12 @@
 # Notes
 
 ## Open questions
+- Should a tag be hidden in a payload that has no valid value? It is, so an optional record of a 4-byte id
+  and a variant with no cases takes 4 bytes, with a tag of no bytes that always reads as the empty case.
+  That suits a compiler's "never" type. But someone who uses such a variant as a placeholder, or gives
+  all of a primitive's values as unused, stores one case and reads another or none, with no error. The
+  spec's "each case can be told from the others" is taken to mean cases that can exist. The alternative
+  is a tag of its own there, which would make that example 8 bytes.
 - Should nesting have a limit? The spec gives none, so there's none, and a type that's nested some
   tens of thousands deep runs out of stack, which is a panic.
 - "Reordering never makes a record larger" is taken to cover whole nested types too. That's why a tag
@@ -12,8 +18,8 @@
 ## Rules that must always hold
 1. Every field is aligned and lies inside its parent, however deeply it's nested.
 2. Writing one field never damages another that can exist at the same time, or a tag.
-3. A variant always reads back as the case that was stored, so a hidden tag is never mistaken for a
-   valid payload, and a valid payload is never mistaken for a tag.
+3. A variant with a valid payload always reads back as the case that was stored, so a hidden tag is
+   never mistaken for a valid payload, and a valid payload is never mistaken for a tag.
 4. Turning reordering on never makes a type larger, and never gets one refused.
 5. An invalid alignment or a size that overflows is refused, and never wraps or panics.
 6. A layout is of the type that was described: no field or case is lost, renamed or resized.

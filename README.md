@@ -44,6 +44,9 @@ Your function gives each primitive's size and alignment in bytes, and any range 
 range is of the unsigned number in all of its bytes, so give a signed type's bit patterns. The size
 needn't be a multiple of the alignment. The function may fail, and its failure passes through `of`.
 
+For something that holds nothing, use an empty record. A variant with no cases has no valid value, and
+nor has a primitive whose values are all unused. If a tag is hidden in either, its host is never read back.
+
 | Rule | Default | Meaning |
 |-|-|-|
 | `reorder_fields` | false | Fields are moved if that makes their record smaller. The one that needs the least padding goes next, and of those the most strictly aligned. The result isn't always the smallest possible. |

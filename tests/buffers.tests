@@ -52,3 +52,19 @@ test "a wide tag that's damaged in any byte stands for no case" {
 
 expect cases_of(plain_enum(1)).read_case([], 0, :little_endian) == 0
 expect cases_of(plain_enum(0)).read_case([], 0, :little_endian) is none
+
+test "a tag that's hidden in a type with no valid value never stands for its host" {
+  never_valid = each(plain_enum(0), with_unused(1, 0, 255))
+  type = optional(record([uint(1), never_valid]))
+  (hidden, own) = (cases_of(type), variant_of(lay_out(type)))
+
+  // No bytes stand for the host, so writing it can't make it the case.
+  var buffer = List.filled(3, u8(each(0, 1, 255)))
+  hidden.write_case(edit buffer, 0, 1, :little_endian)
+  expect hidden.tag.host == 1 and hidden.read_case(buffer, 0, :little_endian) != 1
+  hidden.write_case(edit buffer, 0, 0, :little_endian)
+  expect hidden.read_case(buffer, 0, :little_endian) == 0
+
+  own.write_case(edit buffer, 0, 1, :little_endian)
+  expect own.read_case(buffer, 0, :little_endian) == 1
+}
