@@ -7,8 +7,11 @@
   all of a primitive's values as unused, stores one case and reads another or none, with no error. The
   spec's "each case can be told from the others" is taken to mean cases that can exist. The alternative
   is a tag of its own there, which would make that example 8 bytes.
-- Should nesting have a limit? The spec gives none, so there's none, and a type that's nested some
-  tens of thousands deep runs out of stack, which is a panic.
+- Should nesting have a limit? The spec gives none, so there's none, and a type that's nested too deeply
+  runs out of stack, which is a panic. That takes over 50,000 levels in a native program, but under 5,000
+  on a host's thread with a 1 MiB stack. The alternative is a depth in `Rules`, with an error of its own.
+- Should a lookup by name have an index? It has none, so locating each of 10,000 fields takes 0.1 s in
+  all, and each of 100,000 about 20 s. An index would add memory and time to every record and variant.
 - "Reordering never makes a record larger" is taken to cover whole nested types too. That's why a tag
   isn't hidden when two cases have payloads, though it could sometimes save bytes.
 - Should `max_size` reach inside a `:known` layout? It doesn't, so an array of no items of 100 bytes is
@@ -29,14 +32,13 @@
 ## Other rules
 - A record offers the niche that has the most values, or the first that was declared if they tie. Two
   niches are never combined, and padding is never used as one.
-- The size of a record or a variant is a multiple of its alignment, and so is an array's stride. The
-  last item of an array has its padding too.
 - A part of no size is still aligned, and still counts toward its parent's alignment. An array of no
   items offers no niche, and is refused if its item is, or if its stride would overflow.
 - A tag that isn't hidden is at offset 0, is aligned to its size, and numbers the cases from 0. Each
   payload is at the first offset after it that suits that payload, and not at one shared offset as in a C union.
 - A variant may have no cases, and a primitive's unused range may have all of its values. Such a type
-  has no valid value, but is laid out like any other.
+  is accepted, and offers every number that its tag or its bytes can hold as a niche.
+- The caller's own failure gets no path, even if it's a `layout.Error` from another call of `of`.
 - A type with several faults gets the error for the first, going through its members in declared order.
   A name is checked before its type, a count before its item, and a type's size after its parts. An
   error's path has nothing for an array.

@@ -59,7 +59,8 @@ isn't a power of two`. It also refuses a negative size or count, a range that it
 a name that's used twice in one record or variant, and a size that overflows.
 
 `of` recurses as deeply as the type is nested. A native program's stack holds 10,000 levels, and
-running out is a panic, so limit the depth of untrusted types. It doesn't recurse into a `:known` layout.
+running out is a panic, so limit the depth of untrusted types. A browser, or a thread of a program in
+another language, may hold far fewer. `of` doesn't recurse into a `:known` layout.
 
 ## Reading a layout
 A `Layout` has a `size`, an `alignment` and a `shape`, which has its parts in declared order.
@@ -73,6 +74,9 @@ A `Layout` has a `size`, an `alignment` and a `shape`, which has its parts in de
 | `case_of(number)` | The case that a number stands for, if any. |
 | `write_case`, `read_case` | The same on a buffer, in either byte order. The buffer has to hold the tag. |
 
+`locate` and `case_named` search the names one by one. To visit every part of a very wide type, loop
+over its `shape` instead. Comparing two layouts with `==` may visit a `:known` part each time it appears.
+
 ## What's proved
 - Every part is aligned and lies inside the whole, however deeply it's nested.
 - The size of a record, an array or a variant is a multiple of its alignment, so values of it can be
@@ -85,8 +89,8 @@ A `Layout` has a `size`, an `alignment` and a `shape`, which has its parts in de
 - A layout has the names, counts and primitives that were described. No two fields or cases have one
   name, and `locate` and `case_named` find the part that has exactly that name whenever there is one.
 - A type that has an invalid primitive, a negative count or a repeated name is always refused. Any other
-  is accepted if, in declared order, it and its parts are within `max_size` and no array's stride
-  overflows. Without reordering, those are the only types that are accepted.
+  is accepted if your function doesn't fail, no array's stride overflows, and in declared order it and
+  its parts are within `max_size`. Without reordering, those are the only types that are accepted.
 - A layout and each part that was described are within `max_size`, and no size wraps around. The parts
   inside a `:known` layout may be larger, but only in an array of no items.
 - Turning reordering on never makes a type larger, and never gets one refused. That includes the effect
@@ -107,12 +111,13 @@ A `Layout` has a `size`, an `alignment` and a `shape`, which has its parts in de
 
 ### Checked at run time
 `tag_value` and `write_case` panic if the case doesn't exist. `read_case` and `write_case` panic if the
-buffer doesn't hold the tag.
+buffer doesn't hold the tag. Building `Rules` panics if `max_size` is negative or `min_tag_size` isn't one
+of the five sizes, so test a number from outside first, as with `TagSize.of`.
 
 ### Only tested
 - Which error a refused type gets, with its path and its message, and that your own failure passes through.
 - The order that reordering chooses, and so how much it saves, and whether it rescues a type that's too
-  large in declared order.
+  large in declared order. That fields stay where they are if moving them saves nothing.
 - Which niche a record offers when several tie, and the order of a hidden tag's numbers.
 - Speed and depth: test/large.stet lays out a million fields, a million cases and 10,000 levels.
 
