@@ -1,5 +1,5 @@
-// Works out the size, the alignment and the field offsets of nested records, arrays and variants,
-// made of primitive types that the caller defines. Start with `of`.
+// Works out the size, the alignment and the field offsets of nested records, arrays, variants and
+// messages, made of primitive types that the caller defines. Start with `of`.
 
 pub module
 
@@ -8,6 +8,7 @@ must only panic explicitly
 part parts/sizes, parts/shapes, parts/errors, parts/primitives, parts/records, parts/arrays
 part parts/variants, parts/tags, parts/niches, parts/reordering, parts/places
 part parts/numbers, parts/buffers, parts/values, parts/extents, parts/acceptance
+part parts/messages
 
 // A type to lay out. P is the caller's own type for naming a primitive.
 pub type Type<P: Owned> =
@@ -18,6 +19,9 @@ pub type Type<P: Owned> =
   | array(Type<P>, Int)
   // Each case has a name and a payload, which is an empty record if the case holds nothing.
   | variant(List<(Text, Type<P>)>)
+  // The header's fields, the name of the one that is the tag, and the cases. Each case has a name,
+  // the number that the tag holds for it, and a payload.
+  | message(List<(Text, Type<P>)>, Text, List<(Text, u64, Type<P>)>)
   // A type that has been laid out already, perhaps under other rules. Its layout is used as it is.
   | known(Layout)
 
@@ -26,7 +30,7 @@ pub data Rules {
   reorder_fields: Bool = false,
   // Whether a variant may hide its tag in values that its payload never takes.
   hide_tags: Bool = false,
-  // A tag that isn't hidden is never smaller than this. At 0, a variant with one case needs none.
+  // A variant's own tag is never smaller than this. At 0, a variant with one case needs none.
   min_tag_size: TagSize = 0,
   // A type is refused if it or any part of it is larger than this, such as a target's address
   // space. A `:known` layout counts as one part, and the parts inside it aren't looked at.
@@ -84,6 +88,12 @@ pub fn of<P: Owned, E>(
       cases = lay_out_members(types, describe, rules)
       proof variant_shrinks(extents(cases), declared_extents(types, describe, rules), rules)
       variant_layout(cases, rules)
+    }
+    :message(field_types, tag_name, case_types) => {
+      header = lay_out_members(field_types, describe, rules)
+      tag = find_tag(header, tag_name)
+      cases = lay_out_cases(case_types, header[tag].layout, describe, rules)
+      message_layout(header, tag, cases, case_types.map(case => case.1))
     }
     :array(item_type, count) => {
       if count < 0 { fail refusal(:negative_count(count)) }
@@ -155,7 +165,8 @@ pub spec fn Layout.obeys(self, rules: Rules) -> Bool {
     } else {
       rules.hide_tags
     }
-    :primitive | :array(_) => true
+    // No rule changes where a message's own parts go.
+    :primitive | :array(_) | :message(_) => true
   }
 }
 
@@ -173,7 +184,7 @@ spec fn Layout.is_right_for<P: Owned, E>(
     and (fits_as_declared(type, describe, rules) or rules.reorder_fields)
 }
 
-// Whether a layout has the same names, counts and primitives as a type, all the way down.
+// Whether a layout has the same names, counts, numbers and primitives as a type, all the way down.
 pub spec fn Layout.is_of<P: Owned, E>(
   self,
   type: Type<P>,
@@ -194,6 +205,18 @@ pub spec fn Layout.is_of<P: Owned, E>(
       and variant.cases.size == types.size
       and every i, case in variant.cases {
         case.name == types[i].0 and case.layout.is_of(types[i].1, describe)
+      }
+    :message(fields, tag, cases) => @shape is :message(message)
+      and message.header.size == fields.size
+      and message.cases.size == cases.size
+      and message.tag().name == tag
+      and (every i, field in message.header {
+        field.name == fields[i].0 and field.layout.is_of(fields[i].1, describe)
+      })
+      and every i, case in message.cases {
+        case.name == cases[i].0
+          and message.numbers[i] == cases[i].1
+          and case.layout.is_of(cases[i].2, describe)
       }
   }
 }

@@ -55,6 +55,13 @@ fn show(name: Str, part: Layout, at: Int, depth: Int = 0) {
         show("{case.name}, {when}", case.layout, at + case.offset, depth + 1)
       }
     }
+    :message(tagged) => {
+      for field in tagged.header { show(field.name, field.layout, at + field.offset, depth + 1) }
+      for i, case in tagged.cases {
+        label = "{case.name}, if {tagged.tag().name} is {tagged.numbers[i]}"
+        show(label, case.layout, at + case.offset, depth + 1)
+      }
+    }
   }
 }
 

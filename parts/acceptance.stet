@@ -1,7 +1,8 @@
 // Says which types have to be accepted, and which refused. None of this is compiled.
 part of layout
 
-// Whether every primitive is valid, no count is negative and no name is repeated.
+// Whether every primitive is valid, no count is negative, no name is repeated, and each message has
+// a tag that can tell its cases apart.
 pub spec fn is_well_formed<P: Owned, E>(
   type: Type<P>,
   describe: fn(P) -> Primitive fails E,
@@ -12,6 +13,36 @@ pub spec fn is_well_formed<P: Owned, E>(
     :array(item, count) => count >= 0 and is_well_formed(item, describe)
     :record(types) | :variant(types) => are_distinct(types.map(member => member.0))
       and every member in types { is_well_formed(member.1, describe) }
+    :message(fields, tag, cases) => are_distinct(fields.map(field => field.0))
+      and are_distinct(cases.map(case => case.0))
+      and (every field in fields { is_well_formed(field.1, describe) })
+      and (every case in cases { is_well_formed(case.2, describe) })
+      and have_distinct_numbers(cases)
+      and any field in fields { field.0 == tag and is_tag_for(field.1, cases, describe) }
+  }
+}
+
+pub spec fn have_distinct_numbers<P: Owned>(cases: [(Text, u64, Type<P>)]) -> Bool {
+  every j in 0..cases.size {
+    every i in 0..j { cases[i].1 != cases[j].1 }
+  }
+}
+
+// Whether a type is a primitive of 1 to 8 bytes that can take each case's number.
+pub spec fn is_tag_for<P: Owned, E>(
+  type: Type<P>,
+  cases: [(Text, u64, Type<P>)],
+  describe: fn(P) -> Primitive fails E,
+) -> Bool {
+  match type {
+    :known(known) => known.can_be_tag() and every case in cases { known.can_take(case.1) }
+    :primitive(name) => describe(name) returns primitive
+      and 1 <= primitive.size <= 8
+      and every case in cases {
+        case.1 < pow256(primitive.size)
+          and not (primitive.unused is some(unused) and unused.first <= case.1 <= unused.last)
+      }
+    :record(_) | :array(_, _) | :variant(_) | :message(_, _, _) => false
   }
 }
 
@@ -29,6 +60,9 @@ pub spec fn fits_as_declared<P: Owned, E>(
     :record(types) | :variant(types) => every member in types {
       fits_as_declared(member.1, describe, rules)
     }
+    :message(fields, _, cases) => (every field in fields {
+      fits_as_declared(field.1, describe, rules)
+    }) and every case in cases { fits_as_declared(case.2, describe, rules) }
   }
 }
 
@@ -46,5 +80,10 @@ pub spec fn Layout.is_within<P: Owned>(self, type: Type<P>, max_size: Int) -> Bo
     :variant(types) => @shape is :variant(variant)
       and variant.cases.size == types.size
       and every i, case in variant.cases { case.layout.is_within(types[i].1, max_size) }
+    :message(fields, _, cases) => @shape is :message(message)
+      and message.header.size == fields.size
+      and message.cases.size == cases.size
+      and (every i, field in message.header { field.layout.is_within(fields[i].1, max_size) })
+      and every i, case in message.cases { case.layout.is_within(cases[i].2, max_size) }
   }
 }

@@ -51,3 +51,10 @@ pub spec fn Variant.is_tagged_as(self, case: Int, buffer: [u8], at: Int, order: 
       true
     }
 }
+
+// Whether the tag has exactly this case's number.
+pub spec fn Message.is_tagged_as(self, case: Int, buffer: [u8], at: Int, order: ByteOrder) -> Bool {
+  0 <= case < @cases.size
+    and number_at(buffer, at + @tag().offset, @tag().layout.size, order) is some(number)
+    and number == @numbers[case]
+}

@@ -44,6 +44,10 @@ pub spec fn declared_extent<P: Owned, E>(
     :record(types) => record_extent(declared_extents(types, describe, rules))
     :variant(types) =>
       variant_extent(declared_extents(types, describe, rules), rules.hide_tags, rules.min_tag_size)
+    :message(fields, _, cases) => message_extent(
+      declared_extents(fields, describe, rules),
+      cases.map(case => declared_extent(case.2, describe, rules)),
+    )
   }
 }
 
@@ -87,6 +91,12 @@ pub spec fn variant_extent(cases: [Extent], hide_tags: Bool, min_tag_size: TagSi
     tag_size = tag_size_for(Size(min(cases.size, 1 << 48)), min_tag_size)
     after_tag(cases, tag_size, pow256(tag_size) - cases.size)
   }
+}
+
+pub spec fn message_extent(header: [Extent], cases: [Extent]) -> Extent {
+  start = next_multiple(declared_end(header), strictest_alignment(cases))
+  alignment: Alignment = max(strictest_alignment(header), strictest_alignment(cases))
+  Extent { size: next_multiple(start + furthest_end(cases, 0), alignment), alignment, spare: 0 }
 }
 
 // The only case that takes any room, if it has a spare value for each of the others.

@@ -37,5 +37,6 @@ pub spec fn is_sound_niche(size: Int, shape: Shape, niche: Niche) -> Bool {
     :record(fields) => any field in fields { field.has_niche(niche) }
     :array(array) => array.count > 0 and array.item.niche == niche
     :variant(variant) => variant.leaves_unused(niche)
+    :message(_) => false
   }
 }

@@ -16,6 +16,8 @@ pub type Layout {
   claim if @shape is :array(array) { is_sound_array(@size, @alignment, array) }
   // A variant's tag and payloads are aligned and lie inside it.
   claim if @shape is :variant(variant) { is_sound_variant(@size, @alignment, variant) }
+  // So do a message's fields and payloads, and its fields don't overlap.
+  claim if @shape is :message(message) { is_sound_message(@size, @alignment, message) }
   // Values can be stored one after another and stay aligned. Only a primitive may need a gap.
   claim @shape is :primitive or @size % @alignment == 0
   // A niche comes from a part that every value has.
@@ -29,8 +31,9 @@ pub type Shape =
   | record(List<Field>)
   | array(Array)
   | variant(Variant)
+  | message(Message)
 
-// A record's field, or the payload of a variant's case. The offset is from the start of its parent.
+// A record's or a header's field, or a case's payload. The offset is from the start of its parent.
 pub data Field { name: Text, offset: ByteCount, layout: Layout }
 
 // Item `i` is at `i * stride`.
@@ -39,11 +42,12 @@ pub data Array { item: Layout, count: Count, stride: ByteCount }
 // A field that doesn't have an offset yet.
 data Member { name: Text, layout: Layout }
 
-// A record's fields, or a variant's payloads.
+// A record's fields, a variant's payloads, or a message's fields and then its payloads.
 pub spec fn Layout.named_parts(self) -> [Field] {
   match @shape {
     :record(fields) => fields
     :variant(variant) => variant.cases
+    :message(message) => message.header + message.cases
     :primitive | :array(_) => []
   }
 }
@@ -87,6 +91,11 @@ pub spec fn is_sound_variant(size: Int, alignment: Int, variant: Variant) -> Boo
     and variant.tag.offset + variant.tag.size <= size
     and (variant.tag.host is not none
       or (variant.tag.offset == 0 and variant.tag.size <= alignment))
+}
+
+pub spec fn is_sound_message(size: Int, alignment: Int, message: Message) -> Bool {
+  is_sound_record(size, alignment, message.header)
+    and every case in message.cases { case.fits_in(size, alignment) }
 }
 
 // Whether these fields are those members, in the same order.

@@ -16,6 +16,13 @@ pub spec fn Layout.is_valid_at(self, buffer: [u8], at: Int, order: ByteOrder) ->
       variant.is_tagged_as(i, buffer, at, order)
         and case.layout.is_valid_at(buffer, at + case.offset, order)
     }
+    :message(message) => (every field in message.header {
+      field.layout.is_valid_at(buffer, at + field.offset, order)
+    })
+      and any i, case in message.cases {
+        message.is_tagged_as(i, buffer, at, order)
+          and case.layout.is_valid_at(buffer, at + case.offset, order)
+      }
   }
 }
 
@@ -31,7 +38,7 @@ pub proof fn niche_is_never_taken(layout: Layout, buffer: [u8], at: Int, order: 
   }
 
   match layout.shape {
-    :primitive => {}
+    :primitive | :message(_) => {}
     :record(fields) => prove every field in fields {
       avoids_niche(field.layout, buffer, at + field.offset, order)
     } by {

@@ -125,6 +125,11 @@ test "the random types meet every outcome, so the comparison doesn't pass by ref
         :negative_count(_) => "negative count"
         :duplicate_name(_) => "duplicate name"
         :too_large => "too large"
+        :missing_tag(_) => "missing tag"
+        :invalid_tag(_) => "invalid tag"
+        :number_too_large(_, _) => "number too large"
+        :unused_number(_, _) => "unused number"
+        :duplicate_number(_, _, _) => "duplicate number"
       }
     })
   }

@@ -72,6 +72,7 @@ fn Store.write(edit self, type: Sample, path: List<Step>) {
   place = @root.locate(path) else panic("a part is missing")
   match type {
     :known(_) => panic("it should have been spelled out")
+    :message(_, _, _) => panic("no sketch has a message")
     :primitive(primitive) => {
       expect place.offset % primitive.alignment == 0 and @root.alignment % primitive.alignment == 0
       bytes = valid_bytes(primitive, @order, edit @rng)

@@ -4,7 +4,7 @@ import layout { Error, Layout, Primitive, Problem, Rules }
 import ./samples { Sample }
 
 // Everything that a caller can read from a layout. An array has one part, whose offset is that of
-// its second item.
+// its second item. A message has its fields and then its payloads.
 pub data Plan {
   size: i128,
   alignment: i128,
@@ -12,6 +12,9 @@ pub data Plan {
   niche: Numbers? = none,
   tag: Numbers? = none,
   host: Int? = none,
+  is_primitive: Bool = false,
+  tag_position: Int? = none,
+  case_numbers: List<u64> = [],
 }
 
 pub data Part { name: Text, offset: i128, plan: Plan }
@@ -23,6 +26,7 @@ pub fn plan(type: Sample, rules: Rules) -> Plan {
     :primitive(primitive) => plan_primitive(primitive)
     :record(members) => plan_record(plan_members(members, rules), rules)
     :variant(members) => plan_variant(plan_members(members, rules), rules)
+    :message(header, tag, cases) => plan_message(plan_members(header, rules), tag, cases, rules)
     :array(item, count) => {
       if count < 0 { fail refusal(:negative_count(count)) }
       plan_array(plan(item, rules), count)
@@ -40,12 +44,12 @@ fn plan_primitive(primitive: Primitive) -> Plan {
     fail refusal(:invalid_alignment(alignment))
   }
 
-  range = unused else return Plan { size, alignment }
+  range = unused else return Plan { size, alignment, is_primitive: true }
   if range.first > range.last or range.last >= numbers_in(size) {
     fail refusal(:invalid_unused(range))
   }
 
-  Plan { size, alignment, niche: numbers(0, size, range.first, range.last) }
+  Plan { size, alignment, niche: numbers(0, size, range.first, range.last), is_primitive: true }
 }
 
 fn plan_array(item: Plan, count: Int) -> Plan {
@@ -112,6 +116,43 @@ fn plan_variant(cases: List<Part>, rules: Rules) -> Plan {
   Plan { ..enclose(placed, size), niche: left_after(tag, cases.size), tag }
 }
 
+fn plan_message(
+  fields: List<Part>,
+  tag_name: Str,
+  cases: [(Text, u64, Sample)],
+  rules: Rules,
+) -> Plan {
+  tag_position =
+    fields.find_where(field => field.name == tag_name) else fail refusal(:missing_tag(tag_name))
+  tag = fields[tag_position].plan
+  if not tag.is_primitive or tag.size < 1 or tag.size > 8 { fail refusal(:invalid_tag(tag_name)) }
+
+  var payloads = List<Part>()
+  for i, (name, number, type) in cases {
+    if cases[..i].any(case => case.0 == name) { fail refusal(:duplicate_name(name)) }
+    if number >= numbers_in(Int(tag.size)) { fail refusal(:number_too_large(name, number)) }
+    if tag.niche is some(unused) and 0 <= i128(number) - unused.first < unused.count {
+      fail refusal(:unused_number(name, number))
+    }
+
+    if cases[..i].first_where(case => case.1 == number) is some(earlier) {
+      fail refusal(:duplicate_number(earlier.0, name, number))
+    }
+
+    payloads.extend(plan_members([(name, type)], rules))
+  }
+
+  header = pack(fields, reorder: false).parts
+  var start = header[header.size - 1].offset + header[header.size - 1].plan.size
+  for payload in payloads { start = round_up(start, payload.plan.alignment) }
+
+  Plan {
+    ..enclose(header + payloads.map(payload => Part { ..payload, offset: start }), 0),
+    tag_position,
+    case_numbers: cases.map(case => case.1),
+  }
+}
+
 // The smallest type that holds these parts, and a tag of this size at its start.
 fn enclose(parts: [Part], tag_size: i128) -> Plan {
   var end = tag_size, alignment = max(tag_size, 1)
@@ -144,7 +185,7 @@ pub fn plan_of(real: Layout) -> Plan {
   niche = real.niche.map(niche => numbers(niche.offset, niche.size, niche.first, niche.last))
   bare = Plan { size: real.size, alignment: real.alignment, niche }
   match real.shape {
-    :primitive => bare
+    :primitive => Plan { ..bare, is_primitive: true }
     :record(fields) => Plan { ..bare, parts: parts_of(fields) }
     :array(array) => Plan {
       ..bare,
@@ -160,6 +201,12 @@ pub fn plan_of(real: Layout) -> Plan {
         tag: numbers(tag.offset, tag.size, tag.first, tag.last),
         host: tag.host.map(host => Int(host)),
       }
+    }
+    :message(message) => Plan {
+      ..bare,
+      parts: parts_of(message.header + message.cases),
+      tag_position: message.tag_position,
+      case_numbers: message.numbers,
     }
   }
 }

@@ -1,5 +1,5 @@
 // Short ways to write types and read layouts. Here a primitive is its own description.
-import layout { Layout, Primitive, Rules, Type, Unused, Variant }
+import layout { Layout, Message, Primitive, Rules, Type, Unused, Variant }
 
 pub type Sample = Type<Primitive>
 
@@ -22,6 +22,25 @@ pub fn record(types: [Sample]) -> Sample { :record(numbered(types)) }
 
 pub fn variant(types: [Sample]) -> Sample { :variant(numbered(types)) }
 
+// A message whose header is only its tag. The cases are named by their positions.
+pub fn tag_only(tag: Sample, numbers: [u64], payload: Sample = empty()) -> Sample {
+  :message([("kind", tag)], "kind", List.filled_by(numbers.size, i => ("{i}", numbers[i], payload)))
+}
+
+// A device's command, with the parts that tests change.
+pub fn command(
+  kind: Sample = uint(1),
+  flags: Sample = uint(1),
+  tag: Str = "kind",
+  write: u64 = 129,
+) -> Sample {
+  :message([("length", uint(2)), ("kind", kind), ("flags", flags)], tag, [
+    ("ping", 1, empty()),
+    ("write", write, :record([("address", uint(4)), ("data", uint(8))])),
+    ("read", 16, :record([("address", uint(4)), ("count", uint(2))])),
+  ])
+}
+
 pub fn empty() -> Sample { record([]) }
 
 pub fn plain_enum(count: Int) -> Sample { variant(List.filled(count, empty())) }
@@ -36,12 +55,23 @@ pub fn lay_out(type: Sample, rules: Rules = Rules {}) -> Layout {
 
 pub fn extent(of: Layout) -> (Int, Int) { (of.size, of.alignment) }
 
+// A message's fields come before its payloads.
 pub fn offsets(of: Layout) -> List<Int> {
-  fields = if of.shape is :record(all) { all } else { variant_of(of).cases }
+  fields = match of.shape {
+    :record(all) => all
+    :message(message) => message.header + message.cases
+    else => variant_of(of).cases
+  }
+
   fields.map(field => Int(field.offset))
 }
 
 pub fn variant_of(of: Layout) -> Variant {
   :variant(found) = of.shape else panic("it isn't a variant")
+  found
+}
+
+pub fn message_of(of: Layout) -> Message {
+  :message(found) = of.shape else panic("it isn't a message")
   found
 }

@@ -1,0 +1,74 @@
+import layout { Error, Rules }
+import ./samples { Sample, bool, command, empty, lay_out, record, sized, tag_only, uint }
+
+const most = Int.max_value()
+
+fn verdict(type: Sample) -> Text {
+  _ = lay_out(type) catch error { return "{error}" }
+  "accepted"
+}
+
+test verdict {
+  command(tag: "type")     => "the tag \"type\" isn't in the header"
+  :message([], "kind", []) => "the tag \"kind\" isn't in the header"
+  command(sized(16, 16))   => "the tag \"kind\" isn't a primitive of 1 to 8 bytes"
+  command(write: 255)      => "accepted"
+  command(write: 256)      => "the number 256 of \"write\" doesn't fit the tag"
+  command(bool())          => "the number 129 of \"write\" is among the tag's unused values"
+  command(write: 16)       => "\"write\" and \"read\" both have the number 16"
+}
+
+test "a tag has to be a primitive of 1 to 8 bytes, whether it's described or known" {
+  kind = each(record([uint(1)]), :array(uint(1), 1), sized(16, 16), sized(9, 1), sized(0, 1))
+  expect lay_out(command(each(kind, :known(lay_out(kind))))) fails Error {
+    path: [],
+    problem: :invalid_tag("kind"),
+  }
+}
+
+expect lay_out(command(:known(lay_out(bool())))) fails Error {
+  path: [],
+  problem: :unused_number("write", 129),
+}
+
+test "a message has to be within max_size" {
+  expect lay_out(command(), Rules { max_size: 24 }).size == 24
+  expect lay_out(command(), Rules { max_size: 23 }) fails Error { path: [], problem: :too_large }
+  expect lay_out(command(), Rules { max_size: 15 }) fails Error {
+    path: ["write"],
+    problem: :too_large,
+  }
+}
+
+test "a message that overflows is refused, with its own path" {
+  expect lay_out(tag_only(uint(1), [0], :array(uint(1), most - 1))).size == most
+
+  body = each(
+    tag_only(uint(1), [0], :array(uint(1), most)),
+    tag_only(uint(2), [0], :array(uint(1), most - 2)),
+    :message([("kind", uint(1)), ("rest", sized(most, 1))], "kind", []),
+    :message([("kind", uint(1)), ("rest", sized(most - 1, 1))], "kind", [("a", 0, sized(0, 2))]),
+  )
+
+  expect lay_out(body) fails Error { path: [], problem: :too_large }
+  expect lay_out(:record([("body", body)])) fails Error { path: ["body"], problem: :too_large }
+}
+
+test "faults are found in the header, the tag, each case's name, number and payload, then the size" {
+  var header: List<(Text, Sample)> = [("big", sized(most, 1)), ("big", uint(3))]
+  var cases: List<(Text, u64, Sample)> = [("a", 1, empty()), ("a", 1, uint(3)), ("c", 256, empty())]
+  expect verdict(:message(header, "kind", cases)) == "the name \"big\" is used twice"
+  header[1].0 = "type"
+  expect verdict(:message(header, "kind", cases)) == "type: the alignment 3 isn't a power of two"
+  header[1].1 = uint(1)
+  expect verdict(:message(header, "kind", cases)) == "the tag \"kind\" isn't in the header"
+  expect verdict(:message(header, "type", cases)) == "the name \"a\" is used twice"
+  cases[1].0 = "b"
+  expect verdict(:message(header, "type", cases)) == "\"a\" and \"b\" both have the number 1"
+  cases[1].1 = 2
+  expect verdict(:message(header, "type", cases)) == "b: the alignment 3 isn't a power of two"
+  cases[1].2 = empty()
+  expect verdict(:message(header, "type", cases)) == "the number 256 of \"c\" doesn't fit the tag"
+  cases[2].1 = 3
+  expect lay_out(:message(header, "type", cases)) fails Error { path: [], problem: :too_large }
+}
