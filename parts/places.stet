@@ -1,7 +1,8 @@
 // Finds a nested part of a layout.
 part of layout
 
-// A way down from a record, an array or a variant to one of its parts.
+// A way down from a type to one of its parts. In a message, `field` leads into the header and
+// `case` into a payload.
 pub type Step = field(Text) | item(Int) | case(Text)
 
 // A part of a layout, with its offset from the start of that layout.
@@ -53,8 +54,16 @@ fn Layout.step(self, step: Step) -> Place? {
   }
 
   match step {
-    :field(name) => if @shape is :record(fields) { place_named(fields, name) } else { none }
-    :case(name) => if @shape is :variant(variant) { place_named(variant.cases, name) } else { none }
+    :field(name) => match @shape {
+      :record(fields) => place_named(fields, name)
+      :message(message) => place_named(message.header, name)
+      :primitive | :array(_) | :variant(_) => none
+    }
+    :case(name) => match @shape {
+      :variant(variant) => place_named(variant.cases, name)
+      :message(message) => place_named(message.cases, name)
+      :primitive | :array(_) | :record(_) => none
+    }
     :item(index) => {
       :array(array) = @shape else return none
       if not 0 <= index < array.count { return none }
@@ -71,9 +80,11 @@ fn place_named(fields: [Field], name: Str) -> Place? {
 // Whether a step names one of a layout's own parts, and this place is that part.
 pub spec fn Layout.has_part(self, step: Step, place: Place) -> Bool {
   match step {
-    :field(name) => @shape is :record(fields) and any field in fields { field.is_at(name, place) }
-    :case(name) => @shape is :variant(variant)
-      and any case in variant.cases { case.is_at(name, place) }
+    :field(name) => (@shape is :record(fields) and any field in fields { field.is_at(name, place) })
+      or (@shape is :message(message) and any field in message.header { field.is_at(name, place) })
+    :case(name) => (@shape is :variant(variant)
+        and any case in variant.cases { case.is_at(name, place) })
+      or (@shape is :message(message) and any case in message.cases { case.is_at(name, place) })
     :item(index) => @shape is :array(array)
       and 0 <= index < array.count
       and place.offset == index * array.stride
@@ -100,11 +111,12 @@ proof fn divides_stricter(alignment: Alignment, stricter: Alignment) {
   claim stricter % alignment == 0
 }
 
-// Two parts never overlap if their paths fork at a record or an array. The only others are a part
-// and one that it contains, and parts of different cases, which never exist together.
+// Two parts never overlap if their paths fork at a field or an item, so a message's payloads never
+// touch its header. The only others are a part and one that it contains, and parts of different
+// cases, which never exist together.
 pub proof fn parts_never_overlap(root: Layout, a: [Step], b: [Step], fork: Size) {
   require fork < a.size, fork < b.size, a[..fork] == b[..fork], a[fork] != b[fork]
-  require a[fork] is not :case(_)
+  require a[fork] is not :case(_) or b[fork] is not :case(_)
 
   claim if root.locate(a) is some(x) and root.locate(b) is some(y) {
     are_apart(x.offset, x.layout.size, y.offset, y.layout.size)
@@ -116,7 +128,7 @@ pub proof fn parts_never_overlap(root: Layout, a: [Step], b: [Step], fork: Size)
 }
 
 proof fn siblings_are_apart(parent: Layout, a: Step, b: Step) {
-  require a != b, a is not :case(_)
+  require a != b, a is not :case(_) or b is not :case(_)
   claim if parent.step(a) is some(x) and parent.step(b) is some(y) {
     are_apart(x.offset, x.layout.size, y.offset, y.layout.size)
   }

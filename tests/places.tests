@@ -1,5 +1,5 @@
 import layout { Layout, Step }
-import ./samples { empty, lay_out, sized, uint }
+import ./samples { command, empty, lay_out, sized, uint }
 
 fn message() -> Layout {
   point = layout.Type.record([("x", uint(2)), ("y", uint(2))])
@@ -45,4 +45,19 @@ test "a part is only found by its whole name" {
 test "the last item of the largest array can be found" {
   last = Int.max_value() - 1
   expect lay_out(:array(uint(1), last + 1)).locate([:item(last)])?.offset == last
+}
+
+test "a path leads into a message's header, its tag or a payload" {
+  placed = lay_out(command())
+  expect placed.locate([:field("flags")])?.offset == 3
+  expect placed.locate([:field("kind")]) is some(tag) and tag.offset == 2 and tag.layout.size == 1
+  expect placed.locate([:case("write"), :field("data")])?.offset == 16
+  expect placed.locate([:case("read"), :field("count")])?.offset == 12
+  expect placed.locate([each(Step.field("write"), :case("kind"), :item(0))]) is none
+}
+
+test "a message's field and case may share a name" {
+  placed = lay_out(:message([("kind", uint(1))], "kind", [("kind", 9, uint(4))]))
+  expect placed.locate([:field("kind")])?.offset == 0
+    and placed.locate([:case("kind")])?.offset == 4
 }
