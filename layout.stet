@@ -8,7 +8,7 @@ must only panic explicitly
 part parts/sizes, parts/shapes, parts/errors, parts/primitives, parts/records, parts/arrays
 part parts/variants, parts/tags, parts/niches, parts/reordering, parts/places
 part parts/numbers, parts/buffers, parts/values, parts/extents, parts/acceptance
-part parts/messages
+part parts/messages, parts/message_tags
 
 // A type to lay out. P is the caller's own type for naming a primitive.
 pub type Type<P: Owned> =

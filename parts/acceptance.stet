@@ -17,14 +17,8 @@ pub spec fn is_well_formed<P: Owned, E>(
       and are_distinct(cases.map(case => case.0))
       and (every field in fields { is_well_formed(field.1, describe) })
       and (every case in cases { is_well_formed(case.2, describe) })
-      and have_distinct_numbers(cases)
+      and are_distinct_numbers(cases.map(case => case.1))
       and any field in fields { field.0 == tag and is_tag_for(field.1, cases, describe) }
-  }
-}
-
-pub spec fn have_distinct_numbers<P: Owned>(cases: [(Text, u64, Type<P>)]) -> Bool {
-  every j in 0..cases.size {
-    every i in 0..j { cases[i].1 != cases[j].1 }
   }
 }
 

@@ -1,5 +1,5 @@
-// Reads and writes a variant's tag in a buffer. In each call, `at` is where the variant starts, and
-// the buffer has to reach the end of its tag.
+// Reads and writes a tag in a buffer. In each call, `at` is where the variant or the message
+// starts, and the buffer has to reach the end of its tag.
 part of layout
 
 // Returns the case that's stored, or none if the tag doesn't stand for one. It doesn't check the
@@ -35,6 +35,37 @@ pub fn Variant.write_case(self, edit buffer: [u8], at: ByteCount, case: Int, ord
 
 fn Tag.is_inside(self, buffer_size: Size, at: ByteCount) -> Bool {
   @offset <= buffer_size - at and @size <= buffer_size - at - @offset
+}
+
+// Returns the case whose number is in the tag, or none if no case has that number. It doesn't check
+// the other fields or the payload.
+pub fn Message.read_case(self, buffer: [u8], at: ByteCount, order: ByteOrder) -> Int? {
+  require @tag().is_inside(buffer.size, at)
+
+  claim if result is some(case) { @is_tagged_as(case, buffer, at, order) }
+  claim every case in 0..@cases.size {
+    if @is_tagged_as(case, buffer, at, order) { result == case }
+  }
+
+  start = at + @tag().offset
+  @case_of(try read_number(buffer[start..start + @tag().layout.size], order))
+}
+
+// Stores a case's number in the tag, and changes no other bytes.
+pub fn Message.write_case(self, edit buffer: [u8], at: ByteCount, case: Int, order: ByteOrder) {
+  require 0 <= case < @cases.size, @tag().is_inside(buffer.size, at)
+
+  claim @is_tagged_as(case, buffer, at, order)
+  claim buffer.size == old buffer.size and every i, byte in buffer {
+    byte == (old buffer)[i] or 0 <= i - at - @tag().offset < @tag().layout.size
+  }
+
+  start = at + @tag().offset
+  write_number(edit buffer[start..start + @tag().layout.size], @tag_value(case), order)
+}
+
+fn Field.is_inside(self, buffer_size: Size, at: ByteCount) -> Bool {
+  @offset <= buffer_size - at and @layout.size <= buffer_size - at - @offset
 }
 
 // The unsigned number in some of a buffer's bytes, or none if the buffer ends too soon.

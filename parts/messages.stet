@@ -10,17 +10,23 @@ pub type Message {
   pub readonly cases: List<Field>,
   // Each case's number.
   pub readonly numbers: List<u64>,
+  // The cases again, from the lowest number up. With a Map here, a Layout couldn't be a key.
+  by_number: List<NumberedCase>,
 }
   // The tag is a header field that can hold a number.
   claim @tag_position < @header.size and @header[@tag_position].layout.can_be_tag()
   // Each case has a number, which the tag's primitive can take.
   claim @numbers.size == @cases.size
   claim every number in @numbers { @header[@tag_position].layout.can_take(number) }
+  // No two cases have one number, and each can be found by it.
+  claim are_distinct_numbers(@numbers) and is_index_of(@by_number, @numbers)
   // The header's fields keep their order, and all the payloads start at one offset after them.
   claim are_in_declared_order(@header) and start_together(@cases, end_before(@header, @header.size))
   // No two fields have one name, and nor have two cases.
   claim are_distinct(@header.map(field => field.name))
   claim are_distinct(@cases.map(case => case.name))
+
+Message is Equal
 
 // The header field that is the tag.
 pub fn Message.tag(self) -> read Field { @header[@tag_position] }
@@ -98,6 +104,7 @@ fn message_layout(
 
   alignment = max(record.alignment, strictest)
   size = try align_up(try add(offset, longest), alignment)
-  message = Message { header, tag_position, cases, numbers }
+  by_number = index_by_number(numbers)
+  message = Message { header, tag_position, cases, numbers, by_number }
   Layout { size, alignment, shape: Frozen.of(Shape.message(message)), niche: none }
 }
