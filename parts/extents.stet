@@ -44,9 +44,11 @@ pub spec fn declared_extent<P: Owned, E>(
     :record(types) => record_extent(declared_extents(types, describe, rules))
     :variant(types) =>
       variant_extent(declared_extents(types, describe, rules), rules.hide_tags, rules.min_tag_size)
-    :message(fields, _, cases) => message_extent(
+    :message(fields, tag, cases) => message_extent(
       declared_extents(fields, describe, rules),
+      fields.find_where(field => field.0 == tag) else -1,
       cases.map(case => declared_extent(case.2, describe, rules)),
+      cases.map(case => case.1),
     )
   }
 }
@@ -93,10 +95,21 @@ pub spec fn variant_extent(cases: [Extent], hide_tags: Bool, min_tag_size: TagSi
   }
 }
 
-pub spec fn message_extent(header: [Extent], cases: [Extent]) -> Extent {
+pub spec fn message_extent(header: [Extent], tag: Int, cases: [Extent], numbers: [u64]) -> Extent {
   start = next_multiple(declared_end(header), strictest_alignment(cases))
   alignment: Alignment = max(strictest_alignment(header), strictest_alignment(cases))
-  Extent { size: next_multiple(start + furthest_end(cases, 0), alignment), alignment, spare: 0 }
+  Extent {
+    size: next_multiple(start + furthest_end(cases, 0), alignment),
+    alignment,
+    spare: header_spare(header, tag, numbers),
+  }
+}
+
+pub spec fn header_spare(header: [Extent], tag: Int, numbers: [u64]) -> Int {
+  field = header.get(tag) else return 0
+  size = ByteCount.of(field.size) else return 0
+  others = max(most_spare(header[..tag]), most_spare(header[tag + 1..]))
+  max(others, value_count(longest_free_run(numbers, size)))
 }
 
 // The only case that takes any room, if it has a spare value for each of the others.

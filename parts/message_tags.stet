@@ -56,3 +56,14 @@ pub spec fn are_distinct_numbers(numbers: [u64]) -> Bool {
     every i in 0..j { numbers[i] != numbers[j] }
   }
 }
+
+// Whether a niche is in the tag, and has no number that stands for a case.
+pub spec fn Message.leaves_unused(self, niche: Niche) -> Bool {
+  niche.offset == @tag().offset
+    and niche.size == @tag().layout.size
+    and are_free(@numbers, niche.first, niche.last)
+}
+
+pub spec fn are_free(taken: [u64], first: Int, last: Int) -> Bool {
+  every number in taken { not first <= number <= last }
+}

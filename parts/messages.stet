@@ -106,5 +106,6 @@ fn message_layout(
   size = try align_up(try add(offset, longest), alignment)
   by_number = index_by_number(numbers)
   message = Message { header, tag_position, cases, numbers, by_number }
-  Layout { size, alignment, shape: Frozen.of(Shape.message(message)), niche: none }
+  niche = message.widest_niche()
+  Layout { size, alignment, shape: Frozen.of(Shape.message(message)), niche }
 }

@@ -17,11 +17,46 @@ fn widest_niche(fields: [Field]) -> Niche? {
   var widest: Niche? = none
   for field in fields {
     niche = field.layout.niche else continue
-    if widest is some(best) and best.last - best.first >= niche.last - niche.first { continue }
-    widest = Niche { ..niche, offset: field.offset + niche.offset }
+    widest = wider(widest, Niche { ..niche, offset: field.offset + niche.offset })
   }
 
   widest
+}
+
+// The niche that has more values, or the earlier if they tie.
+fn wider(earlier: Niche?, later: Niche?) -> Niche? {
+  a = earlier else return later
+  b = later else return earlier
+  if a.last - a.first >= b.last - b.first { a } else { b }
+}
+
+// The niche of the header field that has the most values, where the tag's are those that no case
+// has.
+fn Message.widest_niche(self) -> Niche? {
+  proved require every field in @header { field.offset + field.layout.size <= Int.max_value() }
+
+  tag = @tag()
+  in_tag =
+    longest_free_run(@numbers, tag.layout.size).map(run => Niche { ..run, offset: tag.offset })
+  earlier = widest_niche(@header[..@tag_position])
+  wider(wider(earlier, in_tag), widest_niche(@header[@tag_position + 1..]))
+}
+
+// The longest run of numbers that fit in `size` bytes and aren't taken, or the lowest if they tie.
+fn longest_free_run(taken: [u64], size: ByteCount) -> Niche? {
+  largest = largest_number(size)
+  var longest: Niche? = none, first: u64 = 0
+  for number in taken.sorted() {
+    if number > largest { break }
+    if number > first {
+      longest = wider(longest, Niche { offset: 0, size, first, last: number - 1 })
+    }
+
+    if number == largest { return longest }
+    first = number + 1
+  }
+
+  wider(longest, Niche { offset: 0, size, first, last: largest })
 }
 
 // Whether a niche of the parent comes from this field.
@@ -37,6 +72,7 @@ pub spec fn is_sound_niche(size: Int, shape: Shape, niche: Niche) -> Bool {
     :record(fields) => any field in fields { field.has_niche(niche) }
     :array(array) => array.count > 0 and array.item.niche == niche
     :variant(variant) => variant.leaves_unused(niche)
-    :message(_) => false
+    :message(message) => message.leaves_unused(niche)
+      or any field in message.header { field.has_niche(niche) }
   }
 }

@@ -38,7 +38,7 @@ pub proof fn niche_is_never_taken(layout: Layout, buffer: [u8], at: Int, order: 
   }
 
   match layout.shape {
-    :primitive | :message(_) => {}
+    :primitive => {}
     :record(fields) => prove every field in fields {
       avoids_niche(field.layout, buffer, at + field.offset, order)
     } by {
@@ -49,6 +49,11 @@ pub proof fn niche_is_never_taken(layout: Layout, buffer: [u8], at: Int, order: 
       avoids_niche(case.layout, buffer, at + case.offset, order)
     } by {
       niche_is_never_taken(case.layout, buffer, at + case.offset, order)
+    }
+    :message(message) => prove every field in message.header {
+      avoids_niche(field.layout, buffer, at + field.offset, order)
+    } by {
+      niche_is_never_taken(field.layout, buffer, at + field.offset, order)
     }
   }
 }
