@@ -33,7 +33,7 @@ fn random_rules(edit rng: Rng) -> Rules {
 
 fn random_type(edit rng: Rng, depth: Int) -> Sample {
   if depth == 0 { return :primitive(random_primitive(edit rng)) }
-  match rng.below(10) {
+  match rng.below(13) {
     0 => random_type(edit rng, 0)
     1..=4 => :record(random_members(edit rng, depth - 1))
     5 => :variant(random_members(edit rng, depth - 1))
@@ -43,10 +43,8 @@ fn random_type(edit rng: Rng, depth: Int) -> Sample {
       variant(cases)
     }
     8 => :array(random_type(edit rng, depth - 1), random_count(edit rng))
-    else => {
-      part = random_type(edit rng, depth - 1)
-      :known(lay_out(part, random_rules(edit rng)) catch _ { return part })
-    }
+    9..=11 => random_message(edit rng, depth - 1)
+    else => known_or_same(random_type(edit rng, depth - 1), random_rules(edit rng))
   }
 }
 
@@ -58,6 +56,44 @@ fn random_members(edit rng: Rng, depth: Int) -> List<(Text, Sample)> {
   }
 
   members
+}
+
+fn random_message(edit rng: Rng, depth: Int) -> Sample {
+  size = if one_in(edit rng, 20) { pick(edit rng, [0, 9]) } else { pick(edit rng, [1, 1, 2, 3, 8]) }
+  var tag: Sample = :primitive(Primitive {
+    size,
+    alignment: 1 << rng.below(4),
+    unused: random_unused(edit rng, size),
+  })
+
+  if one_in(edit rng, 20) { tag = random_type(edit rng, depth) }
+  if one_in(edit rng, 4) { tag = known_or_same(tag, Rules {}) }
+
+  var header = random_members(edit rng, depth)
+  if not one_in(edit rng, 20) { header.insert(rng.below(header.size + 1), ("kind", tag)) }
+  payloads = random_members(edit rng, depth)
+  :message(
+    header,
+    "kind",
+    payloads.map(((name, type)) => (name, random_number(edit rng, size), type)),
+  )
+}
+
+fn known_or_same(type: Sample, rules: Rules) -> Sample {
+  :known(lay_out(type, rules) catch _ { return type })
+}
+
+// Numbers are near the ends or the middle of the tag's range, so that they clash and their runs
+// tie.
+fn random_number(edit rng: Rng, size: Int) -> u64 {
+  top = largest(max(size, 1))
+  near = u64(rng.below(4))
+  if top < u64.max_value() and one_in(edit rng, 30) { return top + 1 }
+  pick(edit rng, [near, top - near, top / 2 - 1 + near, top / 4 * near])
+}
+
+fn largest(size: Int) -> u64 {
+  if 0 <= size < 8 { (u64(1) << (8 * size)) - 1 } else { u64.max_value() }
 }
 
 fn random_count(edit rng: Rng) -> Int {
@@ -81,7 +117,7 @@ fn random_primitive(edit rng: Rng) -> Primitive {
 
 // Ranges are short, so that they run out, or else reach the largest number that the size allows.
 fn random_unused(edit rng: Rng, size: Int) -> Unused? {
-  top = if 0 <= size < 8 { (u64(1) << (8 * size)) - 1 } else { u64.max_value() }
+  top = largest(size)
   few = min(u64(rng.below(3)), top)
   match rng.below(100) {
     0 => Unused { first: 1, last: 0 }
@@ -111,12 +147,13 @@ test "a type gets the model's layout, or the model's error" (seed: u32) {
 
 test "the random types meet every outcome, so the comparison doesn't pass by refusing them all" {
   var rng = random.new(1), seen = Map<Text, Int>()
-  for _ in 0..2_000 {
+  for _ in 0..4_000 {
     type = random_type(edit rng, 4)
     seen.increment(match expected(type, random_rules(edit rng)) {
       :accepted(_) if type is :known(_) => "known"
       :accepted(plan) if plan.size > most - 64 => "nearly overflows"
       :accepted(plan) if plan.host is not none => "hidden tag"
+      :accepted(plan) if plan.tag_position is not none => "message"
       :accepted(_) => "plain"
       :refused(error) => match error.problem {
         :invalid_alignment(_) => "invalid alignment"
@@ -134,5 +171,5 @@ test "the random types meet every outcome, so the comparison doesn't pass by ref
     })
   }
 
-  expect seen.size == 10 and seen.all((_, count) => count >= 10)
+  expect seen.size == 16 and seen.all((_, count) => count >= 10)
 }

@@ -1,7 +1,10 @@
 // Tries generated types under every kind of rule, by using their layouts as a caller would.
 import layout { ByteOrder, Layout, Primitive, Rules, Step, TagSize, Unused }
 import random
-import ./samples { Sample, empty, lay_out, optional, record, uint, variant }
+import ./samples {
+  Sample, command, empty, lay_out, message_of, optional, record, tag_only, uint, variant,
+  variant_of,
+}
 
 // Several of these have very few unused values, or a size that isn't a multiple of the alignment.
 table Leaf | size: Int | alignment: Int | first_unused: u64 | unused_count: u64 {
@@ -18,6 +21,15 @@ table Leaf | size: Int | alignment: Int | first_unused: u64 | unused_count: u64 
 
 type Few = Int where 0 <= it <= 3
 
+// A tag's cases are numbered down from `top`, in steps that leave gaps.
+table TagLeaf | leaf: Leaf | top: u64 {
+  byte        | :byte      | 255
+  percent     | :percent   | 100
+  handle      | :handle    | 0xfffd
+  rgb         | :rgb       | 0x1_0203
+  pointer     | :pointer   | 0xffff_ffff_ffff_ffff
+}
+
 data Style { reorder_fields: Bool, hide_tags: Bool, min_tag_size: TagSize }
 
 // `among_empty` makes variants that could hide a tag much more common.
@@ -27,6 +39,8 @@ type Sketch =
   | items(Sketch, Few)
   | cases(Sketch, List<Sketch>)
   | among_empty(Few, Sketch, Few)
+  // The fields before the tag, the tag, the fields after it, and at least one case.
+  | message(List<Sketch>, TagLeaf, List<Sketch>, Sketch, List<Sketch>)
   // A part that's laid out beforehand, under rules of its own.
   | known(Sketch, Style)
 
@@ -42,6 +56,20 @@ fn build(sketch: Sketch, spell_out: Bool) -> Sample {
       variant([build(first, spell_out)] + rest.map(case => build(case, spell_out)))
     :among_empty(before, host, after) =>
       variant(List.filled(before, empty()) + [build(host, spell_out)] + List.filled(after, empty()))
+    :message(before, drawn, after, first, rest) => {
+      // Every tag has 101 numbers to give, and only the widest is sure to have more.
+      tag = if rest.size < 101 { drawn } else { TagLeaf.pointer }
+      fields = (before + [:leaf(tag.leaf)] + after).map(field => build(field, spell_out))
+      cases = ([first] + rest).map(case => build(case, spell_out))
+      :message(
+        List.filled_by(fields.size, i => ("{i}", fields[i])),
+        "{before.size}",
+        List.filled_by(
+          cases.size,
+          i => ("{i}", tag.top - u64(i / 101 * 101 + i * 37 % 101), cases[i]),
+        ),
+      )
+    }
     :known(part, _) if spell_out => build(part, spell_out)
     :known(part, Style { reorder_fields, hide_tags, min_tag_size }) =>
       :known(lay_out(build(part, spell_out), Rules { reorder_fields, hide_tags, min_tag_size }))
@@ -72,7 +100,6 @@ fn Store.write(edit self, type: Sample, path: List<Step>) {
   place = @root.locate(path) else panic("a part is missing")
   match type {
     :known(_) => panic("it should have been spelled out")
-    :message(_, _, _) => panic("no sketch has a message")
     :primitive(primitive) => {
       expect place.offset % primitive.alignment == 0 and @root.alignment % primitive.alignment == 0
       bytes = valid_bytes(primitive, @order, edit @rng)
@@ -88,6 +115,19 @@ fn Store.write(edit self, type: Sample, path: List<Step>) {
       @write(cases[case].1, path + [:case(cases[case].0)])
       @cases.push((path, case))
     }
+    :message(fields, tag, cases) => {
+      for (name, field) in fields {
+        if name != tag { @write(field, path + [:field(name)]) }
+      }
+
+      case = @rng.below(cases.size)
+      (name, number, payload) = cases[case]
+      message = message_of(place.layout)
+      message.write_case(edit @buffer, place.offset, case, @order)
+      @write(payload, path + [:case(name)])
+      @primitives.push((path + [:field(tag)], bytes_of(number, message.tag().layout.size, @order)))
+      @cases.push((path, case))
+    }
   }
 }
 
@@ -97,7 +137,11 @@ fn valid_bytes(primitive: Primitive, order: ByteOrder, edit rng: random.Rng) -> 
   var numbers = List<u64>()
   if unused.first > 0 { numbers.extend([0, unused.first - 1]) }
   if i128(unused.last) + 1 < i128(1) << (8 * primitive.size) { numbers.push(unused.last + 1) }
-  bytes = numbers[rng.below(numbers.size)].le_bytes()[..primitive.size].map(byte => byte)
+  bytes_of(numbers[rng.below(numbers.size)], primitive.size, order)
+}
+
+fn bytes_of(number: u64, size: Int, order: ByteOrder) -> List<u8> {
+  bytes = number.le_bytes()[..size].map(byte => byte)
   if order is :big_endian { bytes.reversed() } else { bytes }
 }
 
@@ -125,9 +169,14 @@ test "a stored value reads back whole, whatever the buffer held before" (
     }
 
     for (path, case) in store.cases {
-      expect root.locate(path) is some(place)
-        and place.layout.shape is :variant(tagged)
-        and tagged.read_case(buffer, place.offset, order) == case
+      place = root.locate(path) else panic("a part is missing")
+      found = if place.layout.shape is :message(message) {
+        message.read_case(buffer, place.offset, order)
+      } else {
+        variant_of(place.layout).read_case(buffer, place.offset, order)
+      }
+
+      expect found == case
     }
   }
 }
@@ -160,6 +209,8 @@ test "a type has the same layout wherever it appears" (
     expect lay_out(record(types), rules).locate([:field("{i}")])?.layout == alone
     expect lay_out(variant(types), rules).locate([:case("{i}")])?.layout == alone
     expect lay_out(:array(type, 2), rules).locate([:item(1)])?.layout == alone
+    expect lay_out(tag_only(uint(1), [9], type), rules).locate([:case("0")])?.layout == alone
+    expect lay_out(command(flags: type), rules).locate([:field("flags")])?.layout == alone
   }
 }
 
