@@ -33,6 +33,37 @@ fn or_byte(take inner: Type<Primitive>) -> Type<Primitive> {
   :variant([("inner", inner), ("byte", sized(1, 1))])
 }
 
+fn as_payload(take inner: Type<Primitive>) -> Type<Primitive> {
+  :message([("kind", sized(1, 1))], "kind", [("inner", 7, inner)])
+}
+
+fn in_header(take inner: Type<Primitive>) -> Type<Primitive> {
+  :message([("inner", inner), ("kind", sized(1, 1))], "kind", [])
+}
+
+// Lays out a message whose numbers are scattered, and stores and reads back each of its cases.
+fn check_many_cases(count: Int) {
+  started = Clock.monotonic()
+  numbers = List.filled_by(count, i => u64(i * 7919 % 1_000_003))
+  cases = List.filled_by(count, i => ("c{i}", numbers[i], Type<Primitive>.record([])))
+  placed = lay_out(:message([("kind", sized(4, 4))], "kind", cases))
+  check("a wide message", placed.size, 4)
+
+  :message(message) = placed.shape else panic("it should be a message")
+  var buffer = List.filled(4, u8(0))
+  for case in 0..count {
+    message.write_case(edit buffer, 0, case, :big_endian)
+    if buffer.be32(0) != u32(numbers[case]) or message.read_case(buffer, 0, :big_endian) != case {
+      panic("case {case} wasn't stored and read back")
+    }
+  }
+
+  // The time is promised for up to 200,000 cases.
+  if count <= 200_000 and Clock.monotonic() - started >= 10s {
+    panic("{count} cases were too slow")
+  }
+}
+
 fn check_deep_refusal() {
   _ = lay_out(nest(sized(1, 3), with_flag)) catch error {
     if error == layout.Error { path: List.filled(depth, "inner"), problem: :invalid_alignment(3) } {
@@ -49,10 +80,15 @@ fn main() {
     List.filled_by(width, i => ("f{i}", if i < width / 2 { sized(12, 16) } else { sized(4, 4) }))
   check("a wide record", lay_out(:record(members)).size, 8 * width)
   check("a wide variant", lay_out(:variant(members)).size, 32)
+  check("a wide header", lay_out(:message(members, "f{width - 1}", [])).size, 10 * width)
+  check_many_cases(200_000)
+  check_many_cases(width)
 
   check("a deep record", lay_out(nest(sized(1, 1), with_flag)).size, depth + 1)
   check("a deep variant", lay_out(nest(sized(1, 1), or_byte)).size, depth + 1)
   check("a deep array", lay_out(nest(sized(3, 4), item => :array(item, 1))).size, 4)
+  check("deep payloads", lay_out(nest(sized(1, 1), as_payload)).size, depth + 1)
+  check("deep headers", lay_out(nest(sized(1, 1), in_header)).size, depth + 1)
   check_deep_refusal()
 
   // Nothing recurses into a known layout, so this can go much deeper.
