@@ -76,6 +76,16 @@ pub fn of<P: Owned, E>(
     }
   }
 
+  claim if succeeds and type is :message(fields, _, cases) {
+    result.shape is :message(message)
+      and (every i, field in message.header {
+        of(fields[i].1, describe, rules) returns alone and identical(field.layout, alone)
+      })
+      and every i, case in message.cases {
+        of(cases[i].2, describe, rules) returns alone and identical(case.layout, alone)
+      }
+  }
+
   layout: Layout? = match type {
     :known(known) => known
     :primitive(name) => primitive_layout(describe(name))
@@ -92,8 +102,22 @@ pub fn of<P: Owned, E>(
     :message(field_types, tag_name, case_types) => {
       header = lay_out_members(field_types, describe, rules)
       tag = find_tag(header, tag_name)
+      proof tag_is_as_described(header[tag].layout, field_types[tag].1, case_types, describe)
       cases = lay_out_cases(case_types, header[tag].layout, describe, rules)
-      message_layout(header, tag, cases, case_types.map(case => case.1))
+      prove field_types[tag].0 == tag_name and is_tag_for(field_types[tag].1, case_types, describe)
+      prove is_well_formed(type, describe)
+      numbers = case_types.map(case => case.1)
+      prove field_types.find_where(field => field.0 == tag_name) == tag
+      proof message_shrinks(
+        extents(header),
+        declared_extents(field_types, describe, rules),
+        tag,
+        extents(cases),
+        declared_payloads(case_types, describe, rules),
+        numbers,
+        rules,
+      )
+      message_layout(header, tag, cases, numbers)
     }
     :array(item_type, count) => {
       if count < 0 { fail refusal(:negative_count(count)) }

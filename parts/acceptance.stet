@@ -40,6 +40,18 @@ pub spec fn is_tag_for<P: Owned, E>(
   }
 }
 
+// The code checks the tag's layout, which comes to the same as checking its type.
+proof fn tag_is_as_described<P: Owned, E>(
+  tag: Layout,
+  type: Type<P>,
+  cases: [(Text, u64, Type<P>)],
+  describe: fn(P) -> Primitive fails E,
+) {
+  require tag.is_of(type, describe)
+  claim is_tag_for(type, cases, describe)
+    == (tag.can_be_tag() and every case in cases { tag.can_take(case.1) })
+}
+
 // Whether a type and each part that it describes are within `max_size`, when every record keeps its
 // order. An array's stride mustn't overflow either, even if it has no items.
 pub spec fn fits_as_declared<P: Owned, E>(

@@ -47,7 +47,7 @@ pub spec fn declared_extent<P: Owned, E>(
     :message(fields, tag, cases) => message_extent(
       declared_extents(fields, describe, rules),
       fields.find_where(field => field.0 == tag) else -1,
-      cases.map(case => declared_extent(case.2, describe, rules)),
+      declared_payloads(cases, describe, rules),
       cases.map(case => case.1),
     )
   }
@@ -59,6 +59,14 @@ pub spec fn declared_extents<P: Owned, E>(
   rules: Rules,
 ) -> [Extent] {
   types.map(member => declared_extent(member.1, describe, rules))
+}
+
+pub spec fn declared_payloads<P: Owned, E>(
+  cases: [(Text, u64, Type<P>)],
+  describe: fn(P) -> Primitive fails E,
+  rules: Rules,
+) -> [Extent] {
+  cases.map(case => declared_extent(case.2, describe, rules))
 }
 
 pub spec fn primitive_extent(primitive: Primitive) -> Extent {
@@ -241,4 +249,47 @@ proof fn variant_shrinks(cases: [Extent], declared: [Extent], rules: Rules) {
     tag_size = tag_size_for(Size(min(cases.size, 1 << 48)), rules.min_tag_size)
     after_tag_shrinks(cases, declared, tag_size, pow256(tag_size) - cases.size, rules)
   }
+}
+
+// A message overflows whenever its header would as a record.
+proof fn header_is_no_larger(header: [Extent], tag: Int, cases: [Extent], numbers: [u64]) {
+  require every field in header { field.size >= 0 }
+
+  spec whole = message_extent(header, tag, cases, numbers)
+
+  claim record_extent(header).size <= whole.size
+
+  only_empty_fields_end_at_0(header)
+  divides_stricter(strictest_alignment(header), whole.alignment)
+  prove whole.size % strictest_alignment(header) == 0
+  rounding_keeps_order(declared_end(header), whole.size, strictest_alignment(header))
+}
+
+proof fn message_shrinks(
+  header: [Extent],
+  declared_header: [Extent],
+  tag: Int,
+  cases: [Extent],
+  declared_cases: [Extent],
+  numbers: [u64],
+  rules: Rules,
+) {
+  require all_shrink(header, declared_header, rules), all_shrink(cases, declared_cases, rules)
+  require 0 <= tag < header.size, 0 < header[tag].size == declared_header[tag].size
+  claim message_extent(header, tag, cases, numbers)
+    .shrinks(message_extent(declared_header, tag, declared_cases, numbers), rules)
+
+  parts_shrink(header, declared_header, 0, rules)
+  parts_shrink(header[..tag], declared_header[..tag], 0, rules)
+  parts_shrink(header[tag + 1..], declared_header[tag + 1..], 0, rules)
+  parts_shrink(cases, declared_cases, 0, rules)
+  only_empty_fields_end_at_0(header)
+
+  spec strictest = strictest_alignment(cases)
+  rounding_keeps_order(declared_end(header), declared_end(declared_header), strictest)
+  rounding_keeps_order(
+    next_multiple(declared_end(header), strictest) + furthest_end(cases, 0),
+    next_multiple(declared_end(declared_header), strictest) + furthest_end(declared_cases, 0),
+    message_extent(header, tag, cases, numbers).alignment,
+  )
 }

@@ -16,7 +16,7 @@ pub fn Message.case_named(self, name: Str) -> Int? {
 pub fn Message.tag_value(self, case: Int) -> u64 {
   require 0 <= case < @cases.size
 
-  claim result == @numbers[case]
+  claim result == @numbers[case] and @case_of(result) == case
 
   @numbers[case]
 }

@@ -22,6 +22,10 @@ pub type Message {
   claim are_distinct_numbers(@numbers) and is_index_of(@by_number, @numbers)
   // The header's fields keep their order, and all the payloads start at one offset after them.
   claim are_in_declared_order(@header) and start_together(@cases, end_before(@header, @header.size))
+  // No payload touches the tag, or any other header field.
+  claim every case in @cases {
+    every field in @header { field.offset + field.layout.size <= case.offset }
+  }
   // No two fields have one name, and nor have two cases.
   claim are_distinct(@header.map(field => field.name))
   claim are_distinct(@cases.map(case => case.name))
@@ -47,6 +51,16 @@ pub spec fn start_together(cases: [Field], end: Int) -> Bool {
 }
 
 fn find_tag(header: [Member], name: Str) -> Size fails Error {
+  proved require have_distinct_names(header)
+
+  claim if succeeds {
+    result < header.size and header[result].name == name and header[result].layout.can_be_tag()
+  }
+
+  claim every i, field in header {
+    if field.name == name and field.layout.can_be_tag() { succeeds and result == i }
+  }
+
   position = header.find_where(field => field.name == name) else fail refusal(:missing_tag(name))
   tag = header[position].layout
   if tag.shape is not :primitive or not 1 <= tag.size <= 8 { fail refusal(:invalid_tag(name)) }
@@ -59,8 +73,49 @@ fn lay_out_cases<P: Owned, E>(
   describe: fn(P) -> Primitive fails E,
   rules: Rules,
 ) -> List<Member> fails Error | E {
+  spec are_valid = are_distinct(types.map(case => case.0))
+    and are_distinct_numbers(types.map(case => case.1))
+    and every case in types { tag.can_take(case.1) and is_well_formed(case.2, describe) }
+  spec all_fit = every case in types { fits_as_declared(case.2, describe, rules) }
+
+  claim if are_valid and all_fit { succeeds }
+  claim if succeeds { are_valid and (all_fit or rules.reorder_fields) }
+  claim if succeeds { result.size == types.size and have_distinct_names(result) }
+  claim if succeeds {
+    every i, case in result {
+      case.name == types[i].0
+        and case.layout.is_right_for(types[i].2, describe, rules)
+        and of(types[i].2, describe, rules) returns alone
+        and identical(case.layout, alone)
+    }
+  }
+
   var cases = List<Member>(), names = Set<Str>(), owners = Map<u64, Str>()
-  for (name, number, type) in types {
+  for at, (name, number, type) in types {
+    invariant cases.size == at and have_distinct_names(cases)
+    invariant every i, case in cases {
+      case.name == types[i].0
+        and case.layout.is_right_for(types[i].2, describe, rules)
+        and of(types[i].2, describe, rules) returns alone
+        and identical(case.layout, alone)
+    }
+
+    invariant every i in 0..at {
+      names.has(types[i].0) and owners.has(types[i].1) and tag.can_take(types[i].1)
+    }
+
+    invariant every j in 0..at {
+      every i in 0..j { types[i].1 != types[j].1 }
+    }
+
+    invariant every seen in names {
+      any i in 0..at { types[i].0 == seen }
+    }
+
+    invariant every seen, _ in owners {
+      any i in 0..at { types[i].1 == seen }
+    }
+
     if not names.add(name) { fail refusal(:duplicate_name(name)) }
     check_number(name, number, tag)
     if owners.put(number, name) is some(earlier) {
@@ -75,6 +130,8 @@ fn lay_out_cases<P: Owned, E>(
 }
 
 fn check_number(case: Str, number: u64, tag: Layout) fails Error {
+  claim succeeds == tag.can_take(number)
+
   if number > largest_number(tag.size) { fail refusal(:number_too_large(case, number)) }
   if tag.niche is some(unused) and unused.first <= number <= unused.last {
     fail refusal(:unused_number(case, number))
@@ -86,26 +143,91 @@ fn message_layout(
   fields: [Member],
   tag_position: Size,
   payloads: [Member],
-  take numbers: List<u64>,
+  numbers: List<u64>,
 ) -> Layout? {
+  proved require have_distinct_names(fields) and have_distinct_names(payloads)
+  proved require tag_position < fields.size and fields[tag_position].layout.can_be_tag()
+  proved require numbers.size == payloads.size and are_distinct_numbers(numbers)
+  proved require every number in numbers { fields[tag_position].layout.can_take(number) }
+
+  spec parts = extents(payloads)
+  spec expected = message_extent(extents(fields), tag_position, parts, numbers)
+
+  claim if result is some(layout) {
+    layout.shape is :message(message)
+      and are_placed(message.header, fields)
+      and are_placed(message.cases, payloads)
+      and message.tag_position == tag_position
+      and message.numbers == numbers
+  }
+
+  claim if result is some(layout) {
+    layout.size == expected.size
+      and layout.alignment == expected.alignment
+      and value_count(layout.niche) == expected.spare
+  } else {
+    expected.size > Int.max_value()
+  }
+
+  proof header_is_no_larger(extents(fields), tag_position, parts, numbers)
   record = try record_layout(fields, Rules { reorder_fields: false })
   :record(header) = record.shape else panic("a record's layout has fields")
+  prove header.map(field => field.layout.extent()) == extents(fields)
+  proof ends_as_declared(header, extents(fields), header.size)
+
+  // A payload may start in what would be a record's end padding.
+  last = header[header.size - 1]
+  (longest, strictest) = room_for(payloads)
+  offset = try align_up(last.offset + last.layout.size, strictest)
+  alignment = max(record.alignment, strictest)
+  prove alignment == expected.alignment
+  prove expected.size == next_multiple(offset + longest, alignment)
+  size = try align_up(try add(offset, longest), alignment)
+
+  cases = place_together(payloads, offset)
+  prove every case in cases { case.fits_in(size, alignment) }
+  prove is_sound_record(size, alignment, header)
+  message = Message { header, tag_position, cases, numbers, by_number: index_by_number(numbers) }
+  niche = message.widest_niche()
+  prove size == expected.size and value_count(niche) == expected.spare
+  prove if niche is some(found) { found.offset + found.size <= size }
+  Layout { size, alignment, shape: Frozen.of(Shape.message(message)), niche }
+}
+
+// The size of the longest payload, and the alignment of the most strictly aligned.
+fn room_for(payloads: [Member]) -> (ByteCount, Alignment) {
+  spec parts = extents(payloads)
+
+  claim result.0 == furthest_end(parts, 0) and result.1 == strictest_alignment(parts)
+  claim every payload in payloads {
+    payload.layout.size <= result.0 and payload.layout.alignment <= result.1
+  }
 
   var longest: ByteCount = 0, strictest: Alignment = 1
-  for payload in payloads {
+  for at, payload in payloads {
+    invariant longest == furthest_end(parts[..at], 0)
+      and strictest == strictest_alignment(parts[..at])
+
     longest = max(longest, payload.layout.size)
     strictest = max(strictest, payload.layout.alignment)
   }
 
-  // A payload may start in what would be a record's end padding.
-  last = header[header.size - 1]
-  offset = try align_up(last.offset + last.layout.size, strictest)
-  cases = payloads.map(payload => Field { name: payload.name, offset, layout: payload.layout })
+  (longest, strictest)
+}
 
-  alignment = max(record.alignment, strictest)
-  size = try align_up(try add(offset, longest), alignment)
-  by_number = index_by_number(numbers)
-  message = Message { header, tag_position, cases, numbers, by_number }
-  niche = message.widest_niche()
-  Layout { size, alignment, shape: Frozen.of(Shape.message(message)), niche }
+fn place_together(payloads: [Member], offset: ByteCount) -> List<Field> {
+  spec strictest = strictest_alignment(extents(payloads))
+
+  proved require offset % strictest == 0
+  claim are_placed(result, payloads)
+    and result.map(case => case.layout.extent()) == extents(payloads)
+  claim every case in result {
+    case.offset == offset and offset % case.layout.alignment == 0
+  }
+
+  prove every payload in payloads { offset % payload.layout.alignment == 0 } by {
+    divides_stricter(payload.layout.alignment, strictest)
+  }
+
+  payloads.map(payload => Field { name: payload.name, offset, layout: payload.layout })
 }

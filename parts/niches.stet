@@ -34,6 +34,13 @@ fn wider(earlier: Niche?, later: Niche?) -> Niche? {
 // has.
 fn Message.widest_niche(self) -> Niche? {
   proved require every field in @header { field.offset + field.layout.size <= Int.max_value() }
+  claim if result is some(niche) {
+    (@leaves_unused(niche) and niche.last <= largest_number(niche.size))
+      or any field in @header { field.has_niche(niche) }
+  }
+
+  claim value_count(result)
+    == header_spare(@header.map(field => field.layout.extent()), @tag_position, @numbers)
 
   tag = @tag()
   in_tag =
@@ -44,9 +51,43 @@ fn Message.widest_niche(self) -> Niche? {
 
 // The longest run of numbers that fit in `size` bytes and aren't taken, or the lowest if they tie.
 fn longest_free_run(taken: [u64], size: ByteCount) -> Niche? {
+  claim never panics
+  claim terminates
+  claim if result is some(run) {
+    run.offset == 0
+      and run.size == size
+      and run.last <= largest_number(size)
+      and are_free(taken, run.first, run.last)
+  }
+
+  // `header_spare` calls this too, so this is what says that no other run is better.
+  claim every other: Unused {
+    if other.first <= other.last <= largest_number(size)
+        and are_free(taken, other.first, other.last) {
+      is_as_good(result, other)
+    }
+  }
+
   largest = largest_number(size)
   var longest: Niche? = none, first: u64 = 0
-  for number in taken.sorted() {
+  sorted = taken.sorted()
+  for at, number in sorted {
+    invariant first <= largest and first == if at == 0 { 0 } else { sorted[at - 1] + 1 }
+    invariant if longest is some(run) {
+      run.offset == 0
+        and run.size == size
+        and run.last < first
+        and are_free(taken, run.first, run.last)
+    }
+
+    invariant every other: Unused {
+      if other.first <= other.last
+          and other.first < first
+          and are_free(taken, other.first, other.last) {
+        is_as_good(longest, other)
+      }
+    }
+
     if number > largest { break }
     if number > first {
       longest = wider(longest, Niche { offset: 0, size, first, last: number - 1 })
@@ -57,6 +98,13 @@ fn longest_free_run(taken: [u64], size: ByteCount) -> Niche? {
   }
 
   wider(longest, Niche { offset: 0, size, first, last: largest })
+}
+
+// Whether a run is longer than another, or as long and no higher.
+spec fn is_as_good(run: Niche?, other: Unused) -> Bool {
+  run is some(found)
+    and (found.last - found.first > other.last - other.first
+      or (found.last - found.first == other.last - other.first and found.first <= other.first))
 }
 
 // Whether a niche of the parent comes from this field.

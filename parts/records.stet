@@ -102,3 +102,14 @@ pub spec fn end_before(fields: [Field], position: Int) -> Int {
     0
   }
 }
+
+proof fn ends_as_declared(fields: [Field], parts: [Extent], count: Int) {
+  require are_in_declared_order(fields), 0 <= count <= fields.size == parts.size
+  require every i, field in fields { field.layout.extent() == parts[i] }
+  claim end_before(fields, count) == declared_end(parts[..count])
+  claim every i in 0..count {
+    fields[i].offset + fields[i].layout.size <= end_before(fields, count)
+  }
+
+  if count > 0 { ends_as_declared(fields, parts, count - 1) }
+}
