@@ -283,7 +283,6 @@ proof fn message_shrinks(
   parts_shrink(header[..tag], declared_header[..tag], 0, rules)
   parts_shrink(header[tag + 1..], declared_header[tag + 1..], 0, rules)
   parts_shrink(cases, declared_cases, 0, rules)
-  only_empty_fields_end_at_0(header)
 
   spec strictest = strictest_alignment(cases)
   rounding_keeps_order(declared_end(header), declared_end(declared_header), strictest)

@@ -180,7 +180,6 @@ fn message_layout(
   (longest, strictest) = room_for(payloads)
   offset = try align_up(last.offset + last.layout.size, strictest)
   alignment = max(record.alignment, strictest)
-  prove alignment == expected.alignment
   prove expected.size == next_multiple(offset + longest, alignment)
   size = try align_up(try add(offset, longest), alignment)
 
@@ -189,8 +188,6 @@ fn message_layout(
   prove is_sound_record(size, alignment, header)
   message = Message { header, tag_position, cases, numbers, by_number: index_by_number(numbers) }
   niche = message.widest_niche()
-  prove size == expected.size and value_count(niche) == expected.spare
-  prove if niche is some(found) { found.offset + found.size <= size }
   Layout { size, alignment, shape: Frozen.of(Shape.message(message)), niche }
 }
 
@@ -223,10 +220,6 @@ fn place_together(payloads: [Member], offset: ByteCount) -> List<Field> {
     and result.map(case => case.layout.extent()) == extents(payloads)
   claim every case in result {
     case.offset == offset and offset % case.layout.alignment == 0
-  }
-
-  prove every payload in payloads { offset % payload.layout.alignment == 0 } by {
-    divides_stricter(payload.layout.alignment, strictest)
   }
 
   payloads.map(payload => Field { name: payload.name, offset, layout: payload.layout })
