@@ -1,7 +1,7 @@
 # layout
-Works out the size, the alignment and the field offsets of nested records, arrays and variants. You
-bring the primitive types. It can reorder a record's fields to save padding, and hide a variant's tag
-in values that its payload never takes.
+Works out the size, the alignment and the field offsets of nested records, arrays, variants and
+messages. You bring the primitive types. It can reorder a record's fields to save padding, and hide a
+variant's tag in values that its payload never takes.
 
 Add it with `stet add PATH/TO/THIS/FOLDER local/layout`, and then:
 
@@ -36,28 +36,28 @@ fn main() {
 demo/main.stet prints a whole layout, and writes a tag into a buffer.
 
 ## Describing a type
-A `Type` is a `:primitive`, a `:record`, an `:array`, a `:variant`, or a `:known` layout that you got
-earlier. Use `:known` for a named type, so that it's laid out only once, or to mix rules, as with a C
-struct inside a reordered record.
+A `Type` is a `:primitive`, a `:record`, an `:array`, a `:variant`, a `:message`, or a `:known` layout
+that you got earlier. Use `:known` for a named type, so that it's laid out only once, or to mix rules, as
+with a C struct inside a reordered record.
 
 Your function gives each primitive's size and alignment in bytes, and any range of unused values. The
 range is of the unsigned number in all of its bytes, so give a signed type's bit patterns. The size
 needn't be a multiple of the alignment. The function may fail, and its failure passes through `of`.
 
-For something that holds nothing, use an empty record. A variant with no cases has no valid value, and
-nor has a primitive whose values are all unused. If a tag is hidden in either, its host is never read back,
-and there's no error, so don't use one as a placeholder.
+For something that holds nothing, use an empty record. A variant or a message with no cases has no valid
+value, and nor has a primitive whose values are all unused. If a tag is hidden in one, its host is never read
+back, and there's no error, so don't use one as a placeholder.
 
 | Rule | Default | Meaning |
 |-|-|-|
-| `reorder_fields` | false | Fields are moved if that makes their record smaller. The one that needs the least padding goes next, and of those the most strictly aligned. The result isn't always the smallest possible. |
-| `hide_tags` | false | If just one case's payload takes any room, and it has an unused value for each other case, the tag goes there. Nested variants use the values that are left. It's never hidden if two payloads take room, since reordering could then make a type larger. |
-| `min_tag_size` | 0 | A tag that isn't hidden has at least this many bytes: 0, 1, 2, 4 or 8. |
+| `reorder_fields` | false | A record's fields are moved if that makes it smaller. The one that needs the least padding goes next, and of those the most strictly aligned. The result isn't always the smallest possible. |
+| `hide_tags` | false | If just one of a variant's payloads takes any room, and it has an unused value for each other case, the tag goes there. Nested variants use the values that are left. It's never hidden if two payloads take room, since reordering could then make a type larger. |
+| `min_tag_size` | 0 | A variant's tag that isn't hidden has at least this many bytes: 0, 1, 2, 4 or 8. |
 | `max_size` | 2^63 - 1 | A type is refused if it or any part of it is larger, even the item of an empty array. A `:known` layout counts as one part, so only its own size is checked. |
 
 `of` fails with an `Error` that has a path and a problem, and prints like `header.id: the alignment 3
 isn't a power of two`. It also refuses a negative size or count, a range that its primitive can't hold,
-a name that's used twice in one record or variant, and a size that overflows.
+a name that's used twice in one record, header or list of cases, and a size that overflows.
 
 `of` recurses as deeply as the type is nested, and sets no limit. A native program's stack holds 10,000
 levels, and running out is a panic, so limit the depth of untrusted types. A browser, or a thread of a
@@ -80,26 +80,91 @@ A `Layout` has a `size`, an `alignment` and a `shape`, which has its parts in de
 all, and each of 100,000 about 20 s. To visit every part of a very wide type, loop over its `shape`
 instead. Comparing two layouts with `==` may visit a `:known` part each time it appears.
 
+## Messages
+Use a `:message` where firmware has fixed the layout: a header, one field of which is the tag, and a union
+of payloads. Give it the header's fields, the tag's name, and each case's name, number and payload.
+
+```stet
+import local/layout { Primitive, Rules, Type }
+
+fn uint(size: Int) -> Type<Int> { :primitive(size) }
+
+fn describe(size: Int) -> Primitive { Primitive { size, alignment: size } }
+
+fn main() {
+  // This is laid out under the default rules, so it keeps its order inside a reordered type.
+  write = layout.of(:record([("bank", uint(1)), ("data", uint(4)), ("mask", uint(1))]), describe)
+
+  command: Type<Int> = :message([("length", uint(2)), ("kind", uint(1))], "kind", [
+    ("ping", 1, :record([])),
+    ("write", 129, :known(write)),
+  ])
+
+  placed = layout.of(command, describe, Rules { reorder_fields: true })
+  if placed.locate([:case("write"), :field("data")]) is some(place) {
+    Console.print("data is at {place.offset} of {placed.size}")  // data is at 8 of 16
+  }
+
+  if placed.shape is :message(message) and message.case_named("write") is some(case) {
+    var buffer = List.filled(placed.size, u8(0))
+    message.write_case(edit buffer, 0, case, :little_endian)
+    Console.print("kind is {buffer[2]}")  // kind is 129
+  }
+}
+```
+
+The header's fields are placed in declared order. Every payload starts at the first offset after the last
+of them that suits the most strictly aligned payload. No rule reorders the header, or hides or widens the tag.
+
+The types of the fields and payloads do follow the rules. **To keep a payload's declared order when
+reordering is on, lay it out without reordering and pass it as `:known`,** as above. Do the same for a
+record in the header, since the later fields move up if it shrinks. Or pass the whole message as `:known`.
+
+The tag is a primitive of 1 to 8 bytes, described or known. Numbers may be in any order, with gaps. `of`
+refuses a tag that isn't in the header (`:missing_tag`) or isn't such a primitive (`:invalid_tag`), and a
+number that doesn't fit it (`:number_too_large`), is among its unused values (`:unused_number`) or belongs
+to two cases (`:duplicate_number`).
+
+A message's shape holds a `Message`. In a path, `:field` leads into its header and `:case` into a payload.
+
+| Member | What it gives |
+|-|-|
+| `header`, `tag()`, `tag_position` | The header's fields, the one that is the tag, and its position among them. |
+| `cases`, `numbers`, `case_named(name)` | Each case's payload, and its number. A case is known by its position. |
+| `tag_value(case)`, `case_of(number)` | A case's number, and a number's case, if any has it. |
+| `write_case`, `read_case` | The same on a buffer, in either byte order. The buffer has to hold the tag. |
+
+An enclosing variant can hide its tag in the header field that has the most unused values. The tag's are
+the longest run of numbers that no case has, so don't hide tags around a message whose sender may use
+numbers that you haven't listed.
+
 ## What's proved
 - Every part is aligned and lies inside the whole, however deeply it's nested.
-- The size of a record, an array or a variant is a multiple of its alignment, so values of it can be
+- The size of any type but a primitive is a multiple of its alignment, so values of it can be
   stored one after another. An array's stride is its item's size, rounded up to its alignment.
 - Different fields of a record, different items of an array, and anything inside them never overlap. A
   tag overlaps no payload but its host's.
 - A variant that has a case's tag and a valid payload reads back as that case, so a hidden tag never
   collides with a valid payload. `write_case` stores that tag, and changes no other bytes. `read_case`
   only gives a case whose tag is there, or the host if the number isn't reserved for the tag.
-- A layout has the names, counts and primitives that were described. No two fields or cases have one
-  name, and `locate` and `case_named` find the part that has exactly that name whenever there is one.
-- A type that has an invalid primitive, a negative count or a repeated name is always refused. Any other
-  is accepted if your function doesn't fail, no array's stride overflows, and in declared order it and
-  its parts are within `max_size`. Without reordering, those are the only types that are accepted.
+- A message's `write_case` stores exactly the number that you gave the case, and changes no byte outside
+  the tag. That number reads back as that case, and no other does.
+- A message's header fields don't overlap one another, and no payload overlaps any of them. Under any
+  rules, each field is at the first aligned offset after the one before, and the payloads all start at the
+  first offset after the last field that suits them all. No valid message has a value that it offers as unused.
+- A layout has the names, counts, numbers, tag fields and primitives that were described. No two fields
+  have one name, nor have two cases, and `locate` and `case_named` find the part that has exactly that name
+  whenever there is one.
+- A type that has an invalid primitive, a negative count, a repeated name, or a message with a bad tag or
+  number is always refused. Any other is accepted if your function doesn't fail, no array's stride
+  overflows, and in declared order it and its parts are within `max_size`. Without reordering, those are
+  the only types that are accepted.
 - A layout and each part that was described are within `max_size`, and no size wraps around. The parts
   inside a `:known` layout may be larger, but only in an array of no items.
 - Turning reordering on never makes a type larger, and never gets one refused. That includes the effect
   on nested arrays and hidden tags.
-- Without reordering, each field is at the first aligned offset after the one before. A tag is only
-  hidden if the rules allow it. Any other comes first, numbers the cases from 0, and has the smallest
+- Without reordering, each field is at the first aligned offset after the one before. A variant's tag is
+  only hidden if the rules allow it. Otherwise it comes first, numbers the cases from 0, and has the smallest
   size that the cases and `min_tag_size` allow.
 - Each field, payload and item has the layout that its type would have by itself under the same rules.
 - No index or sum in the package can panic, if each call meets its `require`.
@@ -121,8 +186,9 @@ of the five sizes, so test a number from outside first, as with `TagSize.of`.
 - Which error a refused type gets, with its path and its message, and that your own failure passes through.
 - The order that reordering chooses, and so how much it saves, and whether it rescues a type that's too
   large in declared order. That fields stay where they are if moving them saves nothing.
-- Which niche a record offers when several tie, and the order of a hidden tag's numbers.
-- Speed and depth: test/large.stet lays out a million fields, a million cases and 10,000 levels.
+- Which niche a record or a message offers when several tie, and the order of a hidden tag's numbers.
+- Speed and depth: test/large.stet lays out a million fields, a million cases and 10,000 levels. It also
+  lays out a message of 200,000 cases, and stores and reads back each, within 10 seconds.
 
 The tests compare whole layouts and errors with a plain model (tests/model.tests), on random types that
 have `:known` parts, invalid primitives and sizes near overflow. They also store and read back values of

@@ -1,5 +1,6 @@
 // A program that uses the package. It shows how a sensor's message is laid out under two sets of
-// rules, and then marks a message in a buffer as having no reading.
+// rules, and a command whose layout the sensor's firmware has fixed. Then it marks a message in a
+// buffer as having no reading.
 import layout { Layout, Primitive, Rules, Type, Unused }
 
 type Scalar = bool | uint8 | uint16 | uint64 | percent
@@ -23,6 +24,13 @@ fn message() -> Type<Scalar> {
     ("time", :primitive(:uint64)),
     ("is_urgent", :primitive(:bool)),
     ("reading", :variant([("asleep", :record([])), ("faulty", :record([])), ("sample", sample)])),
+  ])
+}
+
+fn command() -> Type<Scalar> {
+  :message([("length", :primitive(:uint16)), ("kind", :primitive(:uint8))], "kind", [
+    ("ping", 1, :record([])),
+    ("wake_at", 129, :primitive(:uint64)),
   ])
 }
 
@@ -74,6 +82,7 @@ fn main() {
   show("as declared", layout.of(message(), describe), 0)
   compact = layout.of(message(), describe, Rules { reorder_fields: true, hide_tags: true })
   show("compact", compact, 0)
+  show("command", layout.of(command(), describe), 0)
 
   var buffer = List.filled(compact.size, u8(0))
   reading = compact.locate([:field("reading")]) else panic("a message has a reading")

@@ -1,4 +1,4 @@
-import layout { Layout, Step }
+import layout { Layout, Rules, Step }
 import ./samples { command, empty, lay_out, sized, uint }
 
 fn message() -> Layout {
@@ -48,7 +48,8 @@ test "the last item of the largest array can be found" {
 }
 
 test "a path leads into a message's header, its tag or a payload" {
-  placed = lay_out(command())
+  rules = each(Rules {}, Rules { reorder_fields: true, hide_tags: true, min_tag_size: 4 })
+  placed = lay_out(command(), rules)
   expect placed.locate([:field("flags")])?.offset == 3
   expect placed.locate([:field("kind")]) is some(tag) and tag.offset == 2 and tag.layout.size == 1
   expect placed.locate([:case("write"), :field("data")])?.offset == 16
