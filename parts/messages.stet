@@ -51,14 +51,17 @@ pub spec fn start_together(cases: [Field], end: Int) -> Bool {
 }
 
 fn find_tag(header: [Member], name: Str) -> Size fails Error {
-  proved require have_distinct_names(header)
+  // A user's build needs this for an index in `of`, and only uses a claim that's short and simple.
+  claim if succeeds { result < header.size }
 
   claim if succeeds {
-    result < header.size and header[result].name == name and header[result].layout.can_be_tag()
+    header[result].name == name and header[result].layout.can_be_tag()
   }
 
-  claim every i, field in header {
-    if field.name == name and field.layout.can_be_tag() { succeeds and result == i }
+  claim if have_distinct_names(header) {
+    every i, field in header {
+      if field.name == name and field.layout.can_be_tag() { succeeds and result == i }
+    }
   }
 
   position = header.find_where(field => field.name == name) else fail refusal(:missing_tag(name))
@@ -171,6 +174,7 @@ fn message_layout(
 
   proof header_is_no_larger(extents(fields), tag_position, parts, numbers)
   record = try record_layout(fields, Rules { reorder_fields: false })
+  prove record.shape is :record(_)  // So the panic is never reached.
   :record(header) = record.shape else panic("a record's layout has fields")
   prove header.map(field => field.layout.extent()) == extents(fields)
   proof ends_as_declared(header, extents(fields), header.size)
