@@ -1,24 +1,24 @@
 # Notes
 
 ## Open questions
-- Should a header's fields keep their offsets when an earlier one shrinks? "Reordering never moves a
-  header's fields" is taken to mean that they keep their order, since their types follow the rules as they
-  would anywhere. So if a header field is a record that reordering shrinks, or a variant whose tag the rules
-  change, the later fields and the payloads may start elsewhere. A `:known` layout pins such a field.
+None.
 
 ## Rules that must always hold
 1. Every field is aligned and lies inside its parent, however deeply it's nested.
 2. Writing one field never damages another that can exist at the same time, or a tag. Storing a message's
    case or writing its payload never damages another header field, and a payload never touches the tag.
 3. A variant with a valid payload always reads back as the case that was stored, so a hidden tag is
-   never mistaken for a valid payload, and a valid payload is never mistaken for a tag.
+   never mistaken for a valid payload, and a valid payload is never mistaken for a tag. A message whose
+   number reads as its fallback is a valid payload too.
 4. Turning reordering on never makes a type larger, and never gets one refused.
 5. An invalid alignment or a size that overflows is refused, and never wraps or panics.
 6. A layout is of the type that was described: no field or case is lost, renamed or resized.
 7. Under one set of rules, a type has the same layout wherever it appears, so its bytes can be copied.
 8. A valid type that fits is accepted.
-9. Storing a message's case writes exactly the number that it was given, and that number alone reads back
-   as that case.
+9. Storing a message's case writes exactly the number that it was given, and that number reads back as that
+   case. No other number does, unless the case is the fallback.
+10. With a fallback, every number that the tag's primitive can take reads as a case, and no other does.
+11. Naming a fallback doesn't change that message's size, alignment or offsets.
 
 ## Other rules
 - A record offers the niche that has the most values, or the first that was declared if they tie. Two
@@ -34,11 +34,13 @@
   A name is checked before its type, a count before its item, and a type's size after its parts. An
   error's path has nothing for an array.
 - A message's faults are looked for in this order: the header's fields, the tag, each case (its name, its
-  number, its payload), the size. So a header that overflows is only reported if nothing else is wrong.
-- An error about a message's tag or numbers has the message's path, and its problem has the name. If two
-  cases have one number, it names both. A path doesn't say whether a name is a field's or a case's.
+  number, its payload), the fallback, the size. So a header that overflows is only reported if nothing else
+  is wrong.
+- An error about a message's tag, numbers or fallback has the message's path, and its problem has the name.
+  If two cases have one number, it names both. A path doesn't say whether a name is a field's or a case's.
 - A message's alignment is the strictest of its fields and payloads, even those of no size. Its size reaches
   the end of the header and of the longest payload, rounded up to that alignment.
 - A message offers the niche of the header field that has the most values, or the first that was declared if
   they tie. The tag's is the longest run of numbers that fit its bytes and that no case has, or the lowest
-  if they tie. Payloads offer none. The tag field's own layout is still that of its primitive.
+  if they tie. With a fallback, it's just the unused values of the tag's primitive. Payloads offer none.
+  The tag field's own layout is still that of its primitive.

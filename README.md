@@ -118,7 +118,8 @@ of them that suits the most strictly aligned payload. No rule reorders the heade
 
 The types of the fields and payloads do follow the rules. **To keep a payload's declared order when
 reordering is on, lay it out without reordering and pass it as `:known`,** as above. Do the same for a
-record in the header, since the later fields move up if it shrinks. Or pass the whole message as `:known`.
+record or a variant in the header, since the later fields keep their order but may move up if it shrinks.
+Or pass the whole message as `:known`.
 
 The tag is a primitive of 1 to 8 bytes, described or known. Numbers may be in any order, with gaps. `of`
 refuses a tag that isn't in the header (`:missing_tag`) or isn't such a primitive (`:invalid_tag`), and a
