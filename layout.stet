@@ -22,6 +22,8 @@ pub type Type<P: Owned> =
   // The header's fields, the name of the one that is the tag, and the cases. Each case has a name,
   // the number that the tag holds for it, and a payload.
   | message(List<(Text, Type<P>)>, Text, List<(Text, u64, Type<P>)>)
+  // The same, and then the name of the case that a number reads as if no case has it.
+  | message_with_fallback(List<(Text, Type<P>)>, Text, List<(Text, u64, Type<P>)>, Text)
   // A type that has been laid out already, perhaps under other rules. Its layout is used as it is.
   | known(Layout)
 
@@ -76,7 +78,8 @@ pub fn of<P: Owned, E>(
     }
   }
 
-  claim if succeeds and type is :message(fields, _, cases) {
+  claim if succeeds
+      and type is :message(fields, _, cases) | :message_with_fallback(fields, _, cases, _) {
     result.shape is :message(message)
       and (every i, field in message.header {
         of(fields[i].1, describe, rules) returns alone and identical(field.layout, alone)
@@ -99,11 +102,13 @@ pub fn of<P: Owned, E>(
       proof variant_shrinks(extents(cases), declared_extents(types, describe, rules), rules)
       variant_layout(cases, rules)
     }
-    :message(field_types, tag_name, case_types) => {
+    :message(field_types, tag_name, case_types)
+        | :message_with_fallback(field_types, tag_name, case_types, _) => {
       header = lay_out_members(field_types, describe, rules)
       tag = find_tag(header, tag_name)
       proof tag_is_as_described(header[tag].layout, field_types[tag].1, case_types, describe)
       cases = lay_out_cases(case_types, header[tag].layout, describe, rules)
+      fallback = find_fallback(type, cases)
       prove field_types[tag].0 == tag_name and is_tag_for(field_types[tag].1, case_types, describe)
       prove is_well_formed(type, describe)
       numbers = case_types.map(case => case.1)
@@ -117,7 +122,7 @@ pub fn of<P: Owned, E>(
         numbers,
         rules,
       )
-      message_layout(header, tag, cases, numbers)
+      message_layout(header, tag, cases, numbers, fallback)
     }
     :array(item_type, count) => {
       if count < 0 { fail refusal(:negative_count(count)) }
@@ -208,7 +213,8 @@ spec fn Layout.is_right_for<P: Owned, E>(
     and (fits_as_declared(type, describe, rules) or rules.reorder_fields)
 }
 
-// Whether a layout has the same names, counts, numbers and primitives as a type, all the way down.
+// Whether a layout has the same names, counts, numbers, fallbacks and primitives as a type, all the
+// way down.
 pub spec fn Layout.is_of<P: Owned, E>(
   self,
   type: Type<P>,
@@ -230,17 +236,20 @@ pub spec fn Layout.is_of<P: Owned, E>(
       and every i, case in variant.cases {
         case.name == types[i].0 and case.layout.is_of(types[i].1, describe)
       }
-    :message(fields, tag, cases) => @shape is :message(message)
-      and message.header.size == fields.size
-      and message.cases.size == cases.size
-      and message.tag().name == tag
-      and (every i, field in message.header {
-        field.name == fields[i].0 and field.layout.is_of(fields[i].1, describe)
-      })
-      and every i, case in message.cases {
-        case.name == cases[i].0
-          and message.numbers[i] == cases[i].1
-          and case.layout.is_of(cases[i].2, describe)
-      }
+    :message(fields, tag, cases) | :message_with_fallback(fields, tag, cases, _) => {
+      @shape is :message(message)
+        and message.header.size == fields.size
+        and message.cases.size == cases.size
+        and message.tag().name == tag
+        and is_fallback_of(type, message.fallback)
+        and (every i, field in message.header {
+          field.name == fields[i].0 and field.layout.is_of(fields[i].1, describe)
+        })
+        and every i, case in message.cases {
+          case.name == cases[i].0
+            and message.numbers[i] == cases[i].1
+            and case.layout.is_of(cases[i].2, describe)
+        }
+    }
   }
 }

@@ -2,7 +2,7 @@
 part of layout
 
 // Whether every primitive is valid, no count is negative, no name is repeated, and each message has
-// a tag that can tell its cases apart.
+// a tag that can tell its cases apart, and no fallback but one of them.
 pub spec fn is_well_formed<P: Owned, E>(
   type: Type<P>,
   describe: fn(P) -> Primitive fails E,
@@ -13,13 +13,22 @@ pub spec fn is_well_formed<P: Owned, E>(
     :array(item, count) => count >= 0 and is_well_formed(item, describe)
     :record(types) | :variant(types) => are_distinct(types.map(member => member.0))
       and every member in types { is_well_formed(member.1, describe) }
-    :message(fields, tag, cases) => are_distinct(fields.map(field => field.0))
-      and are_distinct(cases.map(case => case.0))
-      and (every field in fields { is_well_formed(field.1, describe) })
-      and (every case in cases { is_well_formed(case.2, describe) })
-      and are_distinct_numbers(cases.map(case => case.1))
-      and any field in fields { field.0 == tag and is_tag_for(field.1, cases, describe) }
+    :message(fields, tag, cases) | :message_with_fallback(fields, tag, cases, _) => {
+      are_distinct(fields.map(field => field.0))
+        and are_distinct(cases.map(case => case.0))
+        and (every field in fields { is_well_formed(field.1, describe) })
+        and (every case in cases { is_well_formed(case.2, describe) })
+        and are_distinct_numbers(cases.map(case => case.1))
+        and has_valid_fallback(type)
+        and any field in fields { field.0 == tag and is_tag_for(field.1, cases, describe) }
+    }
   }
+}
+
+// Whether a type names no fallback, or names one of its cases.
+pub spec fn has_valid_fallback<P: Owned>(type: Type<P>) -> Bool {
+  :message_with_fallback(_, _, cases, name) = type else return true
+  any case in cases { case.0 == name }
 }
 
 // Whether a type is a primitive of 1 to 8 bytes that can take each case's number.
@@ -36,7 +45,8 @@ pub spec fn is_tag_for<P: Owned, E>(
         case.1 < pow256(primitive.size)
           and not (primitive.unused is some(unused) and unused.first <= case.1 <= unused.last)
       }
-    :record(_) | :array(_, _) | :variant(_) | :message(_, _, _) => false
+    :record(_) | :array(_, _) | :variant(_) => false
+    :message(_, _, _) | :message_with_fallback(_, _, _, _) => false
   }
 }
 
@@ -66,9 +76,10 @@ pub spec fn fits_as_declared<P: Owned, E>(
     :record(types) | :variant(types) => every member in types {
       fits_as_declared(member.1, describe, rules)
     }
-    :message(fields, _, cases) => (every field in fields {
-      fits_as_declared(field.1, describe, rules)
-    }) and every case in cases { fits_as_declared(case.2, describe, rules) }
+    :message(fields, _, cases) | :message_with_fallback(fields, _, cases, _) => {
+      (every field in fields { fits_as_declared(field.1, describe, rules) })
+        and every case in cases { fits_as_declared(case.2, describe, rules) }
+    }
   }
 }
 
@@ -86,10 +97,12 @@ pub spec fn Layout.is_within<P: Owned>(self, type: Type<P>, max_size: Int) -> Bo
     :variant(types) => @shape is :variant(variant)
       and variant.cases.size == types.size
       and every i, case in variant.cases { case.layout.is_within(types[i].1, max_size) }
-    :message(fields, _, cases) => @shape is :message(message)
-      and message.header.size == fields.size
-      and message.cases.size == cases.size
-      and (every i, field in message.header { field.layout.is_within(fields[i].1, max_size) })
-      and every i, case in message.cases { case.layout.is_within(cases[i].2, max_size) }
+    :message(fields, _, cases) | :message_with_fallback(fields, _, cases, _) => {
+      @shape is :message(message)
+        and message.header.size == fields.size
+        and message.cases.size == cases.size
+        and (every i, field in message.header { field.layout.is_within(fields[i].1, max_size) })
+        and every i, case in message.cases { case.layout.is_within(cases[i].2, max_size) }
+    }
   }
 }

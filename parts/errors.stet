@@ -21,6 +21,8 @@ pub type Problem =
   | unused_number(Text, u64)
   // Two cases in declared order, and the number that both have.
   | duplicate_number(Text, Text, u64)
+  // The name of a message's fallback, which none of its cases has.
+  | missing_fallback(Text)
 
 Error is Shown {
   fn text(self) -> Text {
@@ -39,6 +41,7 @@ Error is Shown {
         "the number {number} of \"{case}\" is among the tag's unused values"
       :duplicate_number(earlier, later, number) =>
         "\"{earlier}\" and \"{later}\" both have the number {number}"
+      :missing_fallback(name) => "the fallback \"{name}\" isn't a case"
     }
 
     if @path.is_empty() { reason } else { "{@path.join(".")}: {reason}" }

@@ -44,7 +44,7 @@ pub spec fn declared_extent<P: Owned, E>(
     :record(types) => record_extent(declared_extents(types, describe, rules))
     :variant(types) =>
       variant_extent(declared_extents(types, describe, rules), rules.hide_tags, rules.min_tag_size)
-    :message(fields, tag, cases) => message_extent(
+    :message(fields, tag, cases) | :message_with_fallback(fields, tag, cases, _) => message_extent(
       declared_extents(fields, describe, rules),
       fields.find_where(field => field.0 == tag) else -1,
       declared_payloads(cases, describe, rules),

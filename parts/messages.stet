@@ -10,6 +10,8 @@ pub type Message {
   pub readonly cases: List<Field>,
   // Each case's number.
   pub readonly numbers: List<u64>,
+  // The case that a number reads as if no case has it, and the tag's primitive can take it.
+  pub readonly fallback: Size?,
   // The cases again, from the lowest number up. With a Map here, a Layout couldn't be a key.
   by_number: List<NumberedCase>,
 }
@@ -20,6 +22,8 @@ pub type Message {
   claim every number in @numbers { @header[@tag_position].layout.can_take(number) }
   // No two cases have one number, and each can be found by it.
   claim are_distinct_numbers(@numbers) and is_index_of(@by_number, @numbers)
+  // The fallback is one of the cases.
+  claim if @fallback is some(case) { case < @cases.size }
   // The header's fields keep their order, and all the payloads start at one offset after them.
   claim are_in_declared_order(@header) and start_together(@cases, end_before(@header, @header.size))
   // No payload touches the tag, or any other header field.
@@ -141,17 +145,32 @@ fn check_number(case: Str, number: u64, tag: Layout) fails Error {
   }
 }
 
+// Returns none if the type doesn't name a fallback.
+fn find_fallback<P: Owned>(type: Type<P>, cases: [Member]) -> Size? fails Error {
+  :message_with_fallback(_, _, _, name) = type else return none
+  cases.find_where(case => case.name == name) else fail refusal(:missing_fallback(name))
+}
+
+// Whether this is the position of the case that a type names as its fallback, or none if it names
+// none.
+pub spec fn is_fallback_of<P: Owned>(type: Type<P>, fallback: Size?) -> Bool {
+  :message_with_fallback(_, _, cases, name) = type else return fallback is none
+  fallback is some(case) and case < cases.size and cases[case].0 == name
+}
+
 // Returns none if the size overflows.
 fn message_layout(
   fields: [Member],
   tag_position: Size,
   payloads: [Member],
   numbers: List<u64>,
+  fallback: Size?,
 ) -> Layout? {
   proved require have_distinct_names(fields) and have_distinct_names(payloads)
   proved require tag_position < fields.size and fields[tag_position].layout.can_be_tag()
   proved require numbers.size == payloads.size and are_distinct_numbers(numbers)
   proved require every number in numbers { fields[tag_position].layout.can_take(number) }
+  proved require if fallback is some(case) { case < payloads.size }
 
   spec parts = extents(payloads)
   spec expected = message_extent(extents(fields), tag_position, parts, numbers)
@@ -162,6 +181,7 @@ fn message_layout(
       and are_placed(message.cases, payloads)
       and message.tag_position == tag_position
       and message.numbers == numbers
+      and message.fallback == fallback
   }
 
   claim if result is some(layout) {
@@ -190,7 +210,8 @@ fn message_layout(
   cases = place_together(payloads, offset)
   prove every case in cases { case.fits_in(size, alignment) }
   prove is_sound_record(size, alignment, header)
-  message = Message { header, tag_position, cases, numbers, by_number: index_by_number(numbers) }
+  by_number = index_by_number(numbers)
+  message = Message { header, tag_position, cases, numbers, fallback, by_number }
   niche = message.widest_niche()
   Layout { size, alignment, shape: Frozen.of(Shape.message(message)), niche }
 }

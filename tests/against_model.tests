@@ -167,6 +167,7 @@ test "the random types meet every outcome, so the comparison doesn't pass by ref
         :number_too_large(_, _) => "number too large"
         :unused_number(_, _) => "unused number"
         :duplicate_number(_, _, _) => "duplicate number"
+        :missing_fallback(_) => "missing fallback"
       }
     })
   }

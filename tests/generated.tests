@@ -115,7 +115,7 @@ fn Store.write(edit self, type: Sample, path: List<Step>) {
       @write(cases[case].1, path + [:case(cases[case].0)])
       @cases.push((path, case))
     }
-    :message(fields, tag, cases) => {
+    :message(fields, tag, cases) | :message_with_fallback(fields, tag, cases, _) => {
       for (name, field) in fields {
         if name != tag { @write(field, path + [:field(name)]) }
       }

@@ -1,5 +1,7 @@
 import layout { Error, Rules }
-import ./samples { Sample, bool, command, empty, lay_out, record, sized, tag_only, uint }
+import ./samples {
+  Sample, bool, command, empty, lay_out, record, report, sized, tag_only, uint, with_fallback,
+}
 
 const most = Int.max_value()
 
@@ -71,4 +73,37 @@ test "faults are found in the header, the tag, each case's name, number and payl
   expect verdict(:message(header, "type", cases)) == "the number 256 of \"c\" doesn't fit the tag"
   cases[2].1 = 3
   expect lay_out(:message(header, "type", cases)) fails Error { path: [], problem: :too_large }
+}
+
+test "a fallback has to be the name of a case" {
+  name = each("unknown", "kind", "")
+  body = with_fallback(report(), name)
+  expect lay_out(body) fails Error { path: [], problem: :missing_fallback(given) } and given == name
+  expect verdict(:record([("body", body)])) == "body: the fallback \"{name}\" isn't a case"
+}
+
+expect lay_out(with_fallback(tag_only(uint(1), []), "rest")) fails Error {
+  path: [],
+  problem: :missing_fallback("rest"),
+}
+
+test "a fallback is looked for after the cases' faults, and before the size" {
+  expect verdict(with_fallback(report(write: 1), "unknown"))
+    == "\"ping\" and \"write\" both have the number 1"
+  expect verdict(with_fallback(tag_only(uint(1), [0], uint(3)), "unknown"))
+    == "0: the alignment 3 isn't a power of two"
+
+  tight = Rules { max_size: 31 }
+  expect lay_out(with_fallback(report(), "unknown"), tight) fails Error {
+    path: [],
+    problem: :missing_fallback("unknown"),
+  }
+
+  expect lay_out(with_fallback(report(), "other"), tight) fails Error {
+    path: [],
+    problem: :too_large,
+  }
+
+  overflowing = tag_only(uint(1), [0], :array(uint(1), most))
+  expect verdict(with_fallback(overflowing, "unknown")) == "the fallback \"unknown\" isn't a case"
 }

@@ -15,6 +15,7 @@ pub data Plan {
   is_primitive: Bool = false,
   tag_position: Int? = none,
   case_numbers: List<u64> = [],
+  fallback: Int? = none,
 }
 
 pub data Part { name: Text, offset: i128, plan: Plan }
@@ -26,7 +27,10 @@ pub fn plan(type: Sample, rules: Rules) -> Plan {
     :primitive(primitive) => plan_primitive(primitive)
     :record(members) => plan_record(plan_members(members, rules), rules)
     :variant(members) => plan_variant(plan_members(members, rules), rules)
-    :message(header, tag, cases) => plan_message(plan_members(header, rules), tag, cases, rules)
+    :message(header, tag, cases) =>
+      plan_message(plan_members(header, rules), tag, cases, none, rules)
+    :message_with_fallback(header, tag, cases, fallback) =>
+      plan_message(plan_members(header, rules), tag, cases, fallback, rules)
     :array(item, count) => {
       if count < 0 { fail refusal(:negative_count(count)) }
       plan_array(plan(item, rules), count)
@@ -124,6 +128,7 @@ fn plan_message(
   fields: List<Part>,
   tag_name: Str,
   cases: [(Text, u64, Sample)],
+  fallback_name: Str?,
   rules: Rules,
 ) -> Plan {
   tag_position =
@@ -146,6 +151,11 @@ fn plan_message(
     payloads.extend(plan_members([(name, type)], rules))
   }
 
+  var fallback: Int? = none
+  if fallback_name is some(name) {
+    fallback = cases.find_where(case => case.0 == name) else fail refusal(:missing_fallback(name))
+  }
+
   header = pack(fields, reorder: false).parts
   var start = header[header.size - 1].offset + header[header.size - 1].plan.size
   for payload in payloads { start = round_up(start, payload.plan.alignment) }
@@ -158,6 +168,7 @@ fn plan_message(
     niche: best_niche(offers),
     tag_position,
     case_numbers: cases.map(case => case.1),
+    fallback,
   }
 }
 
@@ -225,6 +236,7 @@ pub fn plan_of(real: Layout) -> Plan {
       parts: parts_of(message.header + message.cases),
       tag_position: message.tag_position,
       case_numbers: message.numbers,
+      fallback: message.fallback.map(case => Int(case)),
     }
   }
 }

@@ -41,6 +41,20 @@ pub fn command(
   ])
 }
 
+// A device's report, with a case for the kinds that a tool hasn't heard of.
+pub fn report(write: u64 = 129) -> Sample {
+  :message([("length", uint(2)), ("kind", uint(1)), ("flags", uint(1))], "kind", [
+    ("ping", 1, empty()),
+    ("other", 0, :array(uint(1), 20)),
+    ("write", write, :record([("address", uint(4)), ("data", uint(8))])),
+  ])
+}
+
+pub fn with_fallback(message: Sample, fallback: Str) -> Sample {
+  :message(header, tag, cases) = message else panic("it isn't a message without a fallback")
+  :message_with_fallback(header, tag, cases, fallback)
+}
+
 pub fn empty() -> Sample { record([]) }
 
 pub fn plain_enum(count: Int) -> Sample { variant(List.filled(count, empty())) }
