@@ -120,6 +120,7 @@ pub fn of<P: Owned, E>(
         extents(cases),
         declared_payloads(case_types, describe, rules),
         numbers,
+        fallback is not none,
         rules,
       )
       message_layout(header, tag, cases, numbers, fallback)

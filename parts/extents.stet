@@ -49,6 +49,7 @@ pub spec fn declared_extent<P: Owned, E>(
       fields.find_where(field => field.0 == tag) else -1,
       declared_payloads(cases, describe, rules),
       cases.map(case => case.1),
+      type is :message_with_fallback(_, _, _, _),
     )
   }
 }
@@ -103,17 +104,24 @@ pub spec fn variant_extent(cases: [Extent], hide_tags: Bool, min_tag_size: TagSi
   }
 }
 
-pub spec fn message_extent(header: [Extent], tag: Int, cases: [Extent], numbers: [u64]) -> Extent {
+pub spec fn message_extent(
+  header: [Extent],
+  tag: Int,
+  cases: [Extent],
+  numbers: [u64],
+  has_fallback: Bool,
+) -> Extent {
   start = next_multiple(declared_end(header), strictest_alignment(cases))
   alignment: Alignment = max(strictest_alignment(header), strictest_alignment(cases))
   Extent {
     size: next_multiple(start + furthest_end(cases, 0), alignment),
     alignment,
-    spare: header_spare(header, tag, numbers),
+    spare: header_spare(header, tag, numbers, has_fallback),
   }
 }
 
-pub spec fn header_spare(header: [Extent], tag: Int, numbers: [u64]) -> Int {
+pub spec fn header_spare(header: [Extent], tag: Int, numbers: [u64], has_fallback: Bool) -> Int {
+  if has_fallback { return most_spare(header) }
   field = header.get(tag) else return 0
   size = ByteCount.of(field.size) else return 0
   others = max(most_spare(header[..tag]), most_spare(header[tag + 1..]))
@@ -252,10 +260,16 @@ proof fn variant_shrinks(cases: [Extent], declared: [Extent], rules: Rules) {
 }
 
 // A message overflows whenever its header would as a record.
-proof fn header_is_no_larger(header: [Extent], tag: Int, cases: [Extent], numbers: [u64]) {
+proof fn header_is_no_larger(
+  header: [Extent],
+  tag: Int,
+  cases: [Extent],
+  numbers: [u64],
+  has_fallback: Bool,
+) {
   require every field in header { field.size >= 0 }
 
-  spec whole = message_extent(header, tag, cases, numbers)
+  spec whole = message_extent(header, tag, cases, numbers, has_fallback)
 
   claim record_extent(header).size <= whole.size
 
@@ -272,12 +286,13 @@ proof fn message_shrinks(
   cases: [Extent],
   declared_cases: [Extent],
   numbers: [u64],
+  has_fallback: Bool,
   rules: Rules,
 ) {
   require all_shrink(header, declared_header, rules), all_shrink(cases, declared_cases, rules)
   require 0 <= tag < header.size, 0 < header[tag].size == declared_header[tag].size
-  claim message_extent(header, tag, cases, numbers)
-    .shrinks(message_extent(declared_header, tag, declared_cases, numbers), rules)
+  claim message_extent(header, tag, cases, numbers, has_fallback)
+    .shrinks(message_extent(declared_header, tag, declared_cases, numbers, has_fallback), rules)
 
   parts_shrink(header, declared_header, 0, rules)
   parts_shrink(header[..tag], declared_header[..tag], 0, rules)
@@ -289,6 +304,6 @@ proof fn message_shrinks(
   rounding_keeps_order(
     next_multiple(declared_end(header), strictest) + furthest_end(cases, 0),
     next_multiple(declared_end(declared_header), strictest) + furthest_end(declared_cases, 0),
-    message_extent(header, tag, cases, numbers).alignment,
+    message_extent(header, tag, cases, numbers, has_fallback).alignment,
   )
 }

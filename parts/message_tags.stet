@@ -57,9 +57,11 @@ pub spec fn are_distinct_numbers(numbers: [u64]) -> Bool {
   }
 }
 
-// Whether a niche is in the tag, and has no number that stands for a case.
+// Whether a niche is in the tag, and has no case's number. With a fallback that isn't enough, since
+// other numbers stand for a case too.
 pub spec fn Message.leaves_unused(self, niche: Niche) -> Bool {
-  niche.offset == @tag().offset
+  @fallback is none
+    and niche.offset == @tag().offset
     and niche.size == @tag().layout.size
     and are_free(@numbers, niche.first, niche.last)
 }

@@ -173,7 +173,8 @@ fn message_layout(
   proved require if fallback is some(case) { case < payloads.size }
 
   spec parts = extents(payloads)
-  spec expected = message_extent(extents(fields), tag_position, parts, numbers)
+  spec expected =
+    message_extent(extents(fields), tag_position, parts, numbers, fallback is not none)
 
   claim if result is some(layout) {
     layout.shape is :message(message)
@@ -192,7 +193,7 @@ fn message_layout(
     expected.size > Int.max_value()
   }
 
-  proof header_is_no_larger(extents(fields), tag_position, parts, numbers)
+  proof header_is_no_larger(extents(fields), tag_position, parts, numbers, fallback is not none)
   record = try record_layout(fields, Rules { reorder_fields: false })
   prove record.shape is :record(_)  // So the panic is never reached.
   :record(header) = record.shape else panic("a record's layout has fields")

@@ -30,8 +30,8 @@ fn wider(earlier: Niche?, later: Niche?) -> Niche? {
   if a.last - a.first >= b.last - b.first { a } else { b }
 }
 
-// The niche of the header field that has the most values, where the tag's are those that no case
-// has.
+// The niche of the header field that has the most values, where the tag's are those that read as no
+// case.
 fn Message.widest_niche(self) -> Niche? {
   proved require every field in @header { field.offset + field.layout.size <= Int.max_value() }
   claim if result is some(niche) {
@@ -39,8 +39,15 @@ fn Message.widest_niche(self) -> Niche? {
       or any field in @header { field.has_niche(niche) }
   }
 
-  claim value_count(result)
-    == header_spare(@header.map(field => field.layout.extent()), @tag_position, @numbers)
+  claim value_count(result) == header_spare(
+    @header.map(field => field.layout.extent()),
+    @tag_position,
+    @numbers,
+    @fallback is not none,
+  )
+
+  // A fallback takes every number but the primitive's unused ones, so the tag is like any field.
+  if @fallback is not none { return widest_niche(@header) }
 
   tag = @tag()
   in_tag =

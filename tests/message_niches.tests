@@ -1,7 +1,7 @@
 import layout { Layout, Niche, Rules }
 import ./samples {
-  Sample, bool, command, empty, lay_out, optional, plain_enum, tag_only, uint, variant_of,
-  with_unused,
+  Sample, bool, command, empty, lay_out, optional, plain_enum, report, tag_only, uint, variant_of,
+  with_fallback, with_unused,
 }
 
 const most = u64.max_value()
@@ -61,4 +61,23 @@ test "a field of no size that ties with the tag comes first, though they have on
   cases = List.filled_by(255, i => ("{i}", u64(i), empty()))
   expect lay_out(:message([("never", plain_enum(0)), ("kind", uint(1))], "kind", cases)).niche
     == Niche { offset: 0, size: 0, first: 0, last: 0 }
+}
+
+test "a variant never hides its tag in a number that reads as a fallback" {
+  open = with_fallback(report(), "other")
+  expect lay_out(open).niche is none
+  expect none_in(optional(each(open, :known(lay_out(open))))) == (40, 0, 0)
+  expect none_in(optional(report())) == (32, 2, 2)
+}
+
+test "with a fallback, a tag offers its primitive's unused values, as any other field does" {
+  kind = with_unused(1, 200, 255)
+  open = with_fallback(tag_only(kind, [1, 2]), "1")
+  expect lay_out(open).niche == Niche { offset: 0, size: 1, first: 200, last: 255 }
+  expect none_in(optional(open)) == (1, 0, 200)
+
+  // The flags have 55, 56 or 57 unused values, against the tag's 56.
+  (first, offset, number) = each((201, 2, 200), (200, 2, 200), (199, 3, 199))
+  flagged = with_fallback(command(kind, with_unused(1, u64(first), 255)), "ping")
+  expect none_in(optional(flagged)) == (24, offset, u64(number))
 }

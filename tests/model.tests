@@ -160,8 +160,11 @@ fn plan_message(
   var start = header[header.size - 1].offset + header[header.size - 1].plan.size
   for payload in payloads { start = round_up(start, payload.plan.alignment) }
 
+  // With a fallback, the only numbers that read as no case are the primitive's unused ones.
   var offers = copy header
-  offers[tag_position].plan.niche = longest_run(cases.map(case => i128(case.1)), tag.size)
+  if fallback is none {
+    offers[tag_position].plan.niche = longest_run(cases.map(case => i128(case.1)), tag.size)
+  }
 
   Plan {
     ..enclose(header + payloads.map(payload => Part { ..payload, offset: start }), 0),
