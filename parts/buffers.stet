@@ -37,21 +37,31 @@ fn Tag.is_inside(self, buffer_size: Size, at: ByteCount) -> Bool {
   @offset <= buffer_size - at and @size <= buffer_size - at - @offset
 }
 
-// Returns the case whose number is in the tag, or none if no case has that number. It doesn't check
-// the other fields or the payload.
+// Returns the case that the tag's number reads as, if any, as `case_of` does. It doesn't check the
+// other fields or the payload.
 pub fn Message.read_case(self, buffer: [u8], at: ByteCount, order: ByteOrder) -> Int? {
   require @tag().is_inside(buffer.size, at)
 
-  claim if result is some(case) { @is_tagged_as(case, buffer, at, order) }
+  claim if result is some(case) { @holds_case(case, buffer, at, order) }
+  claim every case in 0..@cases.size {
+    if @holds_case(case, buffer, at, order) { result == case }
+  }
+
+  // What `write_case` stored always reads back, so a fallback never takes another case's place.
   claim every case in 0..@cases.size {
     if @is_tagged_as(case, buffer, at, order) { result == case }
+  }
+
+  // With a fallback, any valid value of the tag's primitive is some case.
+  claim if @fallback is not none {
+    (result is not none) == @tag().layout.is_valid_at(buffer, at + @tag().offset, order)
   }
 
   start = at + @tag().offset
   @case_of(try read_number(buffer[start..start + @tag().layout.size], order))
 }
 
-// Stores a case's number in the tag, and changes no other bytes.
+// Stores a case's own number in the tag, even for the fallback, and changes no other bytes.
 pub fn Message.write_case(self, edit buffer: [u8], at: ByteCount, case: Int, order: ByteOrder) {
   require 0 <= case < @cases.size, @tag().is_inside(buffer.size, at)
 
@@ -88,4 +98,11 @@ pub spec fn Message.is_tagged_as(self, case: Int, buffer: [u8], at: Int, order: 
   0 <= case < @cases.size
     and number_at(buffer, at + @tag().offset, @tag().layout.size, order) is some(number)
     and number == @numbers[case]
+}
+
+// Whether the tag has a number that reads as this case, which needn't be a fallback's own.
+pub spec fn Message.holds_case(self, case: Int, buffer: [u8], at: Int, order: ByteOrder) -> Bool {
+  0 <= case < @cases.size
+    and number_at(buffer, at + @tag().offset, @tag().layout.size, order) is some(number)
+    and @reads_as(number, case)
 }

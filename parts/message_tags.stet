@@ -21,8 +21,38 @@ pub fn Message.tag_value(self, case: Int) -> u64 {
   @numbers[case]
 }
 
-// Returns the case that has this number, or none if no case has it.
+// Returns the case that has this number, or else the fallback. It's none if there's no fallback, or
+// if the tag's primitive can't take the number.
 pub fn Message.case_of(self, value: u64) -> Int? {
+  claim if result is some(case) { 0 <= case < @cases.size and @reads_as(value, case) }
+  claim every case in 0..@cases.size {
+    if @reads_as(value, case) { result == case }
+  }
+
+  // With a fallback, every number that the tag's primitive can take is some case, and no other is.
+  claim if @fallback is not none { (result is not none) == @tag().layout.can_take(value) }
+
+  if @owner_of(value) is some(case) { return case }
+  fallback = try @fallback
+  tag = @tag().layout
+  if value > largest_number(tag.size) { return none }
+  if tag.niche is some(unused) and unused.first <= value <= unused.last { return none }
+  fallback
+}
+
+// Whether a number is this case's own, or the case is the fallback and the number is one that the
+// tag's primitive can take and that no case has.
+pub spec fn Message.reads_as(self, number: Int, case: Int) -> Bool {
+  value = u64.of(number) else return false
+  @numbers.get(case) == value
+    or (@fallback is some(fallback)
+      and fallback == case
+      and @tag().layout.can_take(value)
+      and not @numbers.has(value))
+}
+
+// The case whose own number this is.
+fn Message.owner_of(self, value: u64) -> Int? {
   claim if result is some(case) { 0 <= case < @cases.size and @numbers[case] == value }
   claim every case, number in @numbers {
     if number == value { result == case }

@@ -20,7 +20,7 @@ pub spec fn Layout.is_valid_at(self, buffer: [u8], at: Int, order: ByteOrder) ->
       field.layout.is_valid_at(buffer, at + field.offset, order)
     })
       and any i, case in message.cases {
-        message.is_tagged_as(i, buffer, at, order)
+        message.holds_case(i, buffer, at, order)
           and case.layout.is_valid_at(buffer, at + case.offset, order)
       }
   }
