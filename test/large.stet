@@ -37,6 +37,10 @@ fn as_payload(take inner: Type<Primitive>) -> Type<Primitive> {
   :message([("kind", sized(1, 1))], "kind", [("inner", 7, inner)])
 }
 
+fn as_fallback(take inner: Type<Primitive>) -> Type<Primitive> {
+  :message_with_fallback([("kind", sized(1, 1))], "kind", [("inner", 7, inner)], "inner")
+}
+
 fn in_header(take inner: Type<Primitive>) -> Type<Primitive> {
   :message([("inner", inner), ("kind", sized(1, 1))], "kind", [])
 }
@@ -64,6 +68,20 @@ fn check_many_cases(count: Int) {
   }
 }
 
+// Lays out a message whose last case is its fallback, and reads each even number, which a case has,
+// and each odd one, which none has.
+fn check_wide_fallback() {
+  cases = List.filled_by(width, i => ("c{i}", u64(2 * i), Type<Primitive>.record([])))
+  placed = lay_out(:message_with_fallback([("kind", sized(4, 4))], "kind", cases, "c{width - 1}"))
+  :message(message) = placed.shape else panic("it should be a message")
+  for number in 0..2 * width {
+    expected = if number % 2 == 0 { number / 2 } else { width - 1 }
+    if message.read_case(u32(number).be_bytes(), 0, :big_endian) != expected {
+      panic("{number} didn't read as case {expected}")
+    }
+  }
+}
+
 fn check_deep_refusal() {
   _ = lay_out(nest(sized(1, 3), with_flag)) catch error {
     if error == layout.Error { path: List.filled(depth, "inner"), problem: :invalid_alignment(3) } {
@@ -83,11 +101,13 @@ fn main() {
   check("a wide header", lay_out(:message(members, "f{width - 1}", [])).size, 10 * width)
   check_many_cases(200_000)
   check_many_cases(width)
+  check_wide_fallback()
 
   check("a deep record", lay_out(nest(sized(1, 1), with_flag)).size, depth + 1)
   check("a deep variant", lay_out(nest(sized(1, 1), or_byte)).size, depth + 1)
   check("a deep array", lay_out(nest(sized(3, 4), item => :array(item, 1))).size, 4)
   check("deep payloads", lay_out(nest(sized(1, 1), as_payload)).size, depth + 1)
+  check("deep fallbacks", lay_out(nest(sized(1, 1), as_fallback)).size, depth + 1)
   check("deep headers", lay_out(nest(sized(1, 1), in_header)).size, depth + 1)
   check_deep_refusal()
 

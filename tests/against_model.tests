@@ -4,7 +4,7 @@
 import layout { Error, Primitive, Rules, TagSize, Unused }
 import random { Rng }
 import ./model { Plan }
-import ./samples { Sample, empty, lay_out, variant }
+import ./samples { Sample, empty, lay_out, variant, with_fallback }
 
 const most = Int.max_value()
 
@@ -72,11 +72,12 @@ fn random_message(edit rng: Rng, depth: Int) -> Sample {
   var header = random_members(edit rng, depth)
   if not one_in(edit rng, 20) { header.insert(rng.below(header.size + 1), ("kind", tag)) }
   payloads = random_members(edit rng, depth)
-  :message(
-    header,
-    "kind",
-    payloads.map(((name, type)) => (name, random_number(edit rng, size), type)),
-  )
+  cases = payloads.map(((name, type)) => (name, random_number(edit rng, size), type))
+  message: Sample = :message(header, "kind", cases)
+  if not one_in(edit rng, 3) { return message }
+
+  is_missing = cases.is_empty() or one_in(edit rng, 10)
+  with_fallback(message, if is_missing { "kind" } else { cases[rng.below(cases.size)].0 })
 }
 
 fn known_or_same(type: Sample, rules: Rules) -> Sample {
@@ -153,6 +154,7 @@ test "the random types meet every outcome, so the comparison doesn't pass by ref
       :accepted(_) if type is :known(_) => "known"
       :accepted(plan) if plan.size > most - 64 => "nearly overflows"
       :accepted(plan) if plan.host is not none => "hidden tag"
+      :accepted(plan) if plan.fallback is not none => "fallback"
       :accepted(plan) if plan.tag_position is not none => "message"
       :accepted(_) => "plain"
       :refused(error) => match error.problem {
@@ -172,5 +174,5 @@ test "the random types meet every outcome, so the comparison doesn't pass by ref
     })
   }
 
-  expect seen.size == 16 and seen.all((_, count) => count >= 10)
+  expect seen.size == 18 and seen.all((_, count) => count >= 10)
 }

@@ -3,7 +3,7 @@ import layout { ByteOrder, Layout, Primitive, Rules, Step, TagSize, Unused }
 import random
 import ./samples {
   Sample, command, empty, lay_out, message_of, optional, record, tag_only, uint, variant,
-  variant_of,
+  variant_of, with_fallback,
 }
 
 // Several of these have very few unused values, or a size that isn't a multiple of the alignment.
@@ -39,8 +39,8 @@ type Sketch =
   | items(Sketch, Few)
   | cases(Sketch, List<Sketch>)
   | among_empty(Few, Sketch, Few)
-  // The fields before the tag, the tag, the fields after it, and at least one case.
-  | message(List<Sketch>, TagLeaf, List<Sketch>, Sketch, List<Sketch>)
+  // The fields before the tag, the tag, the fields after it, at least one case, and any fallback.
+  | message(List<Sketch>, TagLeaf, List<Sketch>, Sketch, List<Sketch>, Few?)
   // A part that's laid out beforehand, under rules of its own.
   | known(Sketch, Style)
 
@@ -56,12 +56,12 @@ fn build(sketch: Sketch, spell_out: Bool) -> Sample {
       variant([build(first, spell_out)] + rest.map(case => build(case, spell_out)))
     :among_empty(before, host, after) =>
       variant(List.filled(before, empty()) + [build(host, spell_out)] + List.filled(after, empty()))
-    :message(before, drawn, after, first, rest) => {
+    :message(before, drawn, after, first, rest, fallback) => {
       // Every tag has 101 numbers to give, and only the widest is sure to have more.
       tag = if rest.size < 101 { drawn } else { TagLeaf.pointer }
       fields = (before + [:leaf(tag.leaf)] + after).map(field => build(field, spell_out))
       cases = ([first] + rest).map(case => build(case, spell_out))
-      :message(
+      message: Sample = :message(
         List.filled_by(fields.size, i => ("{i}", fields[i])),
         "{before.size}",
         List.filled_by(
@@ -69,6 +69,8 @@ fn build(sketch: Sketch, spell_out: Bool) -> Sample {
           i => ("{i}", tag.top - u64(i / 101 * 101 + i * 37 % 101), cases[i]),
         ),
       )
+
+      if fallback is some(case) { with_fallback(message, "{case % cases.size}") } else { message }
     }
     :known(part, _) if spell_out => build(part, spell_out)
     :known(part, Style { reorder_fields, hide_tags, min_tag_size }) =>
@@ -125,7 +127,19 @@ fn Store.write(edit self, type: Sample, path: List<Step>) {
       message = message_of(place.layout)
       message.write_case(edit @buffer, place.offset, case, @order)
       @write(payload, path + [:case(name)])
-      @primitives.push((path + [:field(tag)], bytes_of(number, message.tag().layout.size, @order)))
+
+      var bytes = bytes_of(number, message.tag().layout.size, @order)
+      if type is :message_with_fallback(_, _, _, fallback) and fallback == name {
+        // Newer firmware may send any valid number that no case has.
+        :primitive(kind) = fields[message.tag_position].1 else panic("a tag is a primitive")
+        sent = valid_bytes(kind, @order, edit @rng)
+        if cases.all(other => bytes_of(other.1, kind.size, @order) != sent) {
+          for i, byte in sent { @buffer[place.offset + message.tag().offset + i] = byte }
+          bytes = sent
+        }
+      }
+
+      @primitives.push((path + [:field(tag)], bytes))
       @cases.push((path, case))
     }
   }
