@@ -123,7 +123,14 @@ pub fn of<P: Owned, E>(
         fallback is not none,
         rules,
       )
-      message_layout(header, tag, cases, numbers, fallback)
+      placed = message_layout(header, tag, cases, numbers, fallback)
+      prove is_fallback_of(type, fallback)
+      prove if placed is some(found) { found.is_of(type, describe) }
+      prove if placed is some(found) and found.size <= rules.max_size {
+        found.is_within(type, rules.max_size)
+      }
+
+      placed
     }
     :array(item_type, count) => {
       if count < 0 { fail refusal(:negative_count(count)) }

@@ -44,4 +44,50 @@ proof fn declared_order_ignores_reordering(type: Type<Primitive>, keeping: Rules
 
   claim declared_extent(type, itself, keeping) == declared_extent(type, itself, moving)
   claim fits_as_declared(type, itself, keeping) == fits_as_declared(type, itself, moving)
+
+  match type {
+    :known(_) | :primitive(_) => {}
+    :array(item, _) => declared_order_ignores_reordering(item, keeping, moving)
+    :record(members) | :variant(members) => prove every member in members {
+      is_same_as_declared(member.1, keeping, moving)
+    } by {
+      declared_order_ignores_reordering(member.1, keeping, moving)
+    }
+    :message(fields, _, cases) | :message_with_fallback(fields, _, cases, _) => {
+      prove every field in fields { is_same_as_declared(field.1, keeping, moving) } by {
+        declared_order_ignores_reordering(field.1, keeping, moving)
+      }
+
+      prove every case in cases { is_same_as_declared(case.2, keeping, moving) } by {
+        declared_order_ignores_reordering(case.2, keeping, moving)
+      }
+    }
+  }
+}
+
+spec fn is_same_as_declared(type: Type<Primitive>, keeping: Rules, moving: Rules) -> Bool {
+  declared_extent(type, itself, keeping) == declared_extent(type, itself, moving)
+    and fits_as_declared(type, itself, keeping) == fits_as_declared(type, itself, moving)
+}
+
+// Naming a fallback doesn't change that message's size, alignment or offsets.
+pub proof fn fallback_moves_nothing(
+  header: List<(Text, Type<Primitive>)>,
+  tag: Text,
+  cases: List<(Text, u64, Type<Primitive>)>,
+  fallback: Text,
+  rules: Rules,
+) {
+  spec plain = Type<Primitive>.message(header, tag, cases)
+  spec named = Type<Primitive>.message_with_fallback(header, tag, cases, fallback)
+
+  claim if lay_out(plain, rules) returns before and lay_out(named, rules) returns after {
+    after.size == before.size
+      and after.alignment == before.alignment
+      and identical(after.named_parts(), before.named_parts())
+  }
+
+  if lay_out(plain, rules) returns before and lay_out(named, rules) returns after {
+    layout.same_parts_are_placed_alike(before, after)
+  }
 }

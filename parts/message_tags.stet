@@ -87,8 +87,8 @@ pub spec fn are_distinct_numbers(numbers: [u64]) -> Bool {
   }
 }
 
-// Whether a niche is in the tag, and has no case's number. With a fallback that isn't enough, since
-// other numbers stand for a case too.
+// Whether a niche is in the tag, and is free because no case has its numbers. That's never so with
+// a fallback, which takes such numbers.
 pub spec fn Message.leaves_unused(self, niche: Niche) -> Bool {
   @fallback is none
     and niche.offset == @tag().offset

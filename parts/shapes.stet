@@ -18,6 +18,8 @@ pub type Layout {
   claim if @shape is :variant(variant) { is_sound_variant(@size, @alignment, variant) }
   // So do a message's fields and payloads, and its fields don't overlap.
   claim if @shape is :message(message) { is_sound_message(@size, @alignment, message) }
+  // A message's size and alignment depend only on its fields and payloads.
+  claim if @shape is :message(message) { message.takes_up(@size, @alignment) }
   // Values can be stored one after another and stay aligned. Only a primitive may need a gap.
   claim @shape is :primitive or @size % @alignment == 0
   // A niche comes from a part that every value has.
