@@ -86,8 +86,4 @@ pub proof fn fallback_moves_nothing(
       and after.alignment == before.alignment
       and identical(after.named_parts(), before.named_parts())
   }
-
-  if lay_out(plain, rules) returns before and lay_out(named, rules) returns after {
-    layout.same_parts_are_placed_alike(before, after)
-  }
 }

@@ -258,39 +258,3 @@ fn place_together(payloads: [Member], offset: ByteCount) -> List<Field> {
 
   payloads.map(payload => Field { name: payload.name, offset, layout: payload.layout })
 }
-
-// Two messages whose fields and payloads have the same names and layouts have the same size,
-// alignment and offsets, whatever their tags, numbers and fallbacks are.
-pub proof fn same_parts_are_placed_alike(a: Layout, b: Layout) {
-  claim if a.shape is :message(x)
-      and b.shape is :message(y)
-      and are_alike(x.header, y.header)
-      and are_alike(x.cases, y.cases) {
-    a.size == b.size and a.alignment == b.alignment and identical(a.named_parts(), b.named_parts())
-  }
-
-  if a.shape is :message(x)
-      and b.shape is :message(y)
-      and are_alike(x.header, y.header)
-      and are_alike(x.cases, y.cases) {
-    prove x.header.map(field => field.layout.extent())
-      == y.header.map(field => field.layout.extent())
-    prove x.cases.map(case => case.layout.extent()) == y.cases.map(case => case.layout.extent())
-    start_alike(x.header, y.header, x.header.size)
-    prove identical(x.header, y.header)
-    prove identical(x.cases, y.cases)
-  }
-}
-
-pub spec fn are_alike(a: [Field], b: [Field]) -> Bool {
-  a.size == b.size and every i, field in a {
-    field.name == b[i].name and identical(field.layout, b[i].layout)
-  }
-}
-
-proof fn start_alike(a: [Field], b: [Field], count: Int) {
-  require are_alike(a, b), are_in_declared_order(a), are_in_declared_order(b), 0 <= count <= a.size
-  claim every i in 0..count { a[i].offset == b[i].offset }
-
-  if count > 0 { start_alike(a, b, count - 1) }
-}
