@@ -36,9 +36,9 @@ fn main() {
 demo/main.stet prints a whole layout, and writes a tag into a buffer.
 
 ## Describing a type
-A `Type` is a `:primitive`, a `:record`, an `:array`, a `:variant`, a `:message`, or a `:known` layout
-that you got earlier. Use `:known` for a named type, so that it's laid out only once, or to mix rules, as
-with a C struct inside a reordered record.
+A `Type` is a `:primitive`, a `:record`, an `:array`, a `:variant`, a `:message`, a `:message_with_fallback`,
+or a `:known` layout that you got earlier. Use `:known` for a named type, so that it's laid out only once,
+or to mix rules, as with a C struct inside a reordered record.
 
 Your function gives each primitive's size and alignment in bytes, and any range of unused values. The
 range is of the unsigned number in all of its bytes, so give a signed type's bit patterns. The size
@@ -132,12 +132,52 @@ A message's shape holds a `Message`. In a path, `:field` leads into its header a
 |-|-|
 | `header`, `tag()`, `tag_position` | The header's fields, the one that is the tag, and its position among them. |
 | `cases`, `numbers`, `case_named(name)` | Each case's payload, and its number. A case is known by its position. |
-| `tag_value(case)`, `case_of(number)` | A case's number, and a number's case, if any has it. |
+| `fallback` | The position of the fallback case, or none. |
+| `tag_value(case)`, `case_of(number)` | A case's number, and the case that a number reads as, if any. |
 | `write_case`, `read_case` | The same on a buffer, in either byte order. The buffer has to hold the tag. |
 
 An enclosing variant can hide its tag in the header field that has the most unused values. The tag's are
 the longest run of numbers that no case has, so don't hide tags around a message whose sender may use
-numbers that you haven't listed.
+numbers that you haven't listed, unless it has a fallback.
+
+### A fallback case
+If newer firmware may send kinds that you haven't listed, use `:message_with_fallback`, and name one of the
+cases last. A number that no case has then reads as that case.
+
+```stet
+import local/layout { Primitive, Type }
+
+fn uint(size: Int) -> Type<Int> { :primitive(size) }
+
+fn describe(size: Int) -> Primitive { Primitive { size, alignment: size } }
+
+fn main() {
+  report: Type<Int> = :message_with_fallback(
+    [("length", uint(2)), ("kind", uint(1))],
+    "kind",
+    [("ping", 1, :record([])), ("other", 0, :array(uint(1), 20))],
+    "other",
+  )
+
+  placed = layout.of(report, describe)
+  var buffer = List.filled(placed.size, u8(0))
+  buffer[2] = 77
+  if placed.shape is :message(message)
+      and message.read_case(buffer, 0, :little_endian) is some(case) {
+    Console.print("kind 77 is {message.cases[case].name}")  // kind 77 is other
+  }
+}
+```
+
+A number still reads as no case if it doesn't fit the tag's bytes, or is among the unused values of the tag's
+primitive. `of` refuses a fallback that isn't the name of a case (`:missing_fallback`).
+
+The fallback is otherwise an ordinary case, so `write_case` stores its own number, which is 0 above. **To
+forward a message with the number that it came with, copy its bytes and don't call `write_case`.**
+
+Naming a fallback doesn't change the message's size, alignment or offsets. But only the unused values of the
+tag's primitive are then left in the tag, so an enclosing variant may hide its tag elsewhere, or need one
+of its own and grow.
 
 ## What's proved
 - Every part is aligned and lies inside the whole, however deeply it's nested.
@@ -149,17 +189,21 @@ numbers that you haven't listed.
   collides with a valid payload. `write_case` stores that tag, and changes no other bytes. `read_case`
   only gives a case whose tag is there, or the host if the number isn't reserved for the tag.
 - A message's `write_case` stores exactly the number that you gave the case, and changes no byte outside
-  the tag. That number reads back as that case, and no other does.
+  the tag. That number reads back as that case, and no other does unless the case is the fallback.
+- With a fallback, every number that the tag's primitive can take reads as a case, which is the fallback if
+  no case has it. No other number reads as one. That goes for `case_of`, and `read_case` in either byte order.
+- A message that's accepted both with a fallback and without has the same size, alignment and offsets.
 - A message's header fields don't overlap one another, and no payload overlaps any of them. Under any
   rules, each field is at the first aligned offset after the one before, and the payloads all start at the
-  first offset after the last field that suits them all. No valid message has a value that it offers as unused.
-- A layout has the names, counts, numbers, tag fields and primitives that were described. No two fields
-  have one name, nor have two cases, and `locate` and `case_named` find the part that has exactly that name
-  whenever there is one.
-- A type that has an invalid primitive, a negative count, a repeated name, or a message with a bad tag or
-  number is always refused. Any other is accepted if your function doesn't fail, no array's stride
-  overflows, and in declared order it and its parts are within `max_size`. Without reordering, those are
-  the only types that are accepted.
+  first offset after the last field that suits them all. No valid message has a value that it offers as unused,
+  even one whose number only reads as the fallback.
+- A layout has the names, counts, numbers, tag fields, fallbacks and primitives that were described. No two
+  fields have one name, nor have two cases, and `locate` and `case_named` find the part that has exactly that
+  name whenever there is one.
+- A type that has an invalid primitive, a negative count, a repeated name, or a message with a bad tag,
+  number or fallback is always refused. Any other is accepted if your function doesn't fail, no array's
+  stride overflows, and in declared order it and its parts are within `max_size`. Without reordering, those
+  are the only types that are accepted.
 - A layout and each part that was described are within `max_size`, and no size wraps around. The parts
   inside a `:known` layout may be larger, but only in an array of no items.
 - Turning reordering on never makes a type larger, and never gets one refused. That includes the effect
