@@ -180,46 +180,62 @@ tag's primitive are then left in the tag, so an enclosing variant may hide its t
 of its own and grow.
 
 ## What's proved
+**Sizes and offsets**
 - Every part is aligned and lies inside the whole, however deeply it's nested.
+- Different fields of a record or a header, different items of an array, and anything inside them never overlap.
 - The size of any type but a primitive is a multiple of its alignment, so values of it can be
-  stored one after another. An array's stride is its item's size, rounded up to its alignment.
-- Different fields of a record, different items of an array, and anything inside them never overlap. A
-  tag overlaps no payload but its host's.
-- A variant that has a case's tag and a valid payload reads back as that case, so a hidden tag never
-  collides with a valid payload. `write_case` stores that tag, and changes no other bytes. `read_case`
-  only gives a case whose tag is there, or the host if the number isn't reserved for the tag.
-- A message's `write_case` stores exactly the number that you gave the case, and changes no byte outside
-  the tag. That number reads back as that case, and no other does unless the case is the fallback.
-- With a fallback, every number that the tag's primitive can take reads as a case, which is the fallback if
-  no case has it. No other number reads as one. That goes for `case_of`, and `read_case` in either byte order.
-- A message that's accepted both with a fallback and without has the same size, alignment and offsets.
-- A message's header fields don't overlap one another, and no payload overlaps any of them. Under any
-  rules, each field is at the first aligned offset after the one before, and the payloads all start at the
-  first offset after the last field that suits them all. No valid message has a value that it offers as unused,
-  even one whose number only reads as the fallback.
-- A layout has the names, counts, numbers, tag fields, fallbacks and primitives that were described. No two
-  fields have one name, nor have two cases, and `locate` and `case_named` find the part that has exactly that
-  name whenever there is one.
-- A type that has an invalid primitive, a negative count, a repeated name, or a message with a bad tag,
-  number or fallback is always refused. Any other is accepted if your function doesn't fail, no array's
-  stride overflows, and in declared order it and its parts are within `max_size`. Without reordering, those
-  are the only types that are accepted.
-- A layout and each part that was described are within `max_size`, and no size wraps around. The parts
-  inside a `:known` layout may be larger, but only in an array of no items.
+  stored one after another. An array's items are spaced by their size, rounded up to their alignment.
+- Without reordering, each field is at the first aligned offset after the one before.
 - Turning reordering on never makes a type larger, and never gets one refused. That includes the effect
   on nested arrays and hidden tags.
-- Without reordering, each field is at the first aligned offset after the one before. A variant's tag is
-  only hidden if the rules allow it. Otherwise it comes first, numbers the cases from 0, and has the smallest
-  size that the cases and `min_tag_size` allow.
 - Each field, payload and item has the layout that its type would have by itself under the same rules.
-- No index or sum in the package can panic, if each call meets its `require`.
+- A layout has the names, counts, numbers, tag fields, fallbacks and primitives that you described.
+- Names are unique within a record, a header or a list of cases. `locate` and `case_named` find the part that
+  has exactly that name whenever there is one.
+
+**Variants**
+- A variant that holds a case's tag and a valid payload reads back as that case. So a hidden tag never
+  collides with a valid payload.
+- `write_case` stores a case's tag, and changes no other bytes. For the host, which is the case whose payload
+  hides the tag, it stores nothing, and you have to write a valid payload.
+- `read_case` only gives a case whose tag is there, or the host if the number isn't reserved for the tag.
+- A tag overlaps no payload but its host's.
+- A tag is only hidden if `hide_tags` is on. One that isn't hidden comes first, numbers the cases from 0, and
+  has the smallest size that the cases and `min_tag_size` allow.
+
+**Messages**
+- Under any rules, each header field is at the first aligned offset after the one before. The payloads all
+  start at the first offset after the last field that suits them all, so none overlaps the header.
+- `write_case` stores exactly the number that you gave the case, and changes no byte outside the tag. That
+  number reads back as that case, and no other does unless the case is the fallback.
+- With a fallback, a number that no case has reads as the fallback, unless it doesn't fit the tag or is one of
+  its primitive's unused values. Then it reads as no case. That goes for `case_of`, and for `read_case` in
+  either byte order.
+- A message that's accepted both with a fallback and without has the same size, alignment and offsets.
+- A tag that's hidden in a message never collides with a valid message, even one of an unlisted kind that
+  reads as the fallback.
+
+**What's refused**
+- A type that has an invalid primitive, a negative count, a repeated name, or a message with a bad tag,
+  number or fallback is always refused.
+- Any other type is accepted if your function doesn't fail and the type fits. It fits if, in declared order, it
+  and its parts are within `max_size`, and the spacing of no array's items overflows. Without reordering, a
+  type that doesn't fit is always refused.
+- No size wraps around, and a layout and its parts are within `max_size`. The one exception is the item of an
+  empty array inside a `:known` layout, which may be larger.
+- No index or sum in the package can panic, apart from the mistakes under "Checked at run time".
 
 ### Where the proofs stop
+- **A hidden tag is only safe from payloads that are valid.** A payload isn't valid if it holds a value that
+  you called unused, a message with an unlisted number and no fallback, or a variant or a message with no
+  cases. It may then read as another case, with no error.
+- **They assume one byte order for a hidden tag and the payload that hides it.** If you wrap a big-endian
+  message in a variant and hide its tag, read and write that variant as big-endian too. Otherwise a valid
+  message may read as another case.
+- They don't cover the code that writes your payloads.
 - They're about calls that return, so they don't rule out running out of stack or memory.
-- They take your word for which values are unused, and don't cover the code that writes your payloads.
-- Those about `of` are checked for a type whose primitives are their own descriptions, with a function
-  that can fail and with one that can't. That covers any facts that your function could give, as long
-  as it always gives the same ones for a primitive.
+- Those about `of` hold for any sizes, alignments and unused values, and whether or not your function can fail.
+  They assume that it always gives the same answer for a primitive.
 - A `:known` layout keeps the order and the tags that its own rules gave it.
 
 ### Checked at run time
@@ -231,7 +247,7 @@ of the five sizes, so test a number from outside first, as with `TagSize.of`.
 - Which error a refused type gets, with its path and its message, and that your own failure passes through.
 - The order that reordering chooses, and so how much it saves, and whether it rescues a type that's too
   large in declared order. That fields stay where they are if moving them saves nothing.
-- Which niche a record or a message offers when several tie, and the order of a hidden tag's numbers.
+- Which unused values a hidden tag goes in when several ranges are equally long, and the order of its numbers.
 - Speed and depth: test/large.stet lays out a million fields, a million cases and 10,000 levels. It also
   lays out a message of 200,000 cases, and stores and reads back each, within 10 seconds.
 
