@@ -41,3 +41,51 @@ The worst is first.
    such levels of a variant, `==` on two that were built apart took 21 s. Adding one of 28 levels to a large
    `Set` took 27 s. Laying out 100,000 such levels took 0.1 s. `==` on two chains of a million `:known` layouts
    runs out of stack, though 10,000 is fine. README.md only mentions the time that `==` may take.
+
+## 2027-01-06, a second look at the same code (d424dea)
+**No bug found.**
+
+### What was tried
+This review looked where the one above didn't, again from a separate program that added the package.
+- Real compilers as the known answer. 5,000 random records, arrays and messages had gcc's size, alignment and
+  every nested offset. 2,000 types with variants had the size and alignment of rustc's `repr(u8)` to `repr(u64)`.
+- Whole values. 20,000 random types each had five values stored one over another, at an unaligned position, with
+  tags and payloads written in shuffled order. Every case and every primitive read back, in both byte orders.
+- A JavaScript build. It printed the same as the native one for all of those, and for 20,000 types with sizes
+  and counts around 2^31, 2^32, 2^53 and 2^63.
+- Changing one rule. `hide_tags` made none of 30,000 types larger. `reorder_fields` matched the best possible order
+  for every record of up to five fields from two sets of seven primitives, one with a GPU's 12-byte vector.
+- Tasks and threads. Each kind of type was laid out, copied, compared and hashed at 10,000 levels, and chained by
+  `:known` 300,000 deep, in `tasks.map`, `tasks.isolated` and `parallel.map`. Threads that shared a message of
+  100,000 cases wrapped, wrote and read it two million times in 1.6 s, with no wrong answer.
+- Odd names for fields, tags, cases and fallbacks: empty, a megabyte long, with a NUL, a newline or a quote, and
+  pairs that differ only in case, spacing or Unicode form. Each found its own part.
+- `stet prove deps` in a user's project, and `stet release` in a clone. Both pass.
+
+### For the owner to decide
+Gaps 1 to 6 above are still open. These too follow from rules in README.md or NOTES.md, so they aren't counted
+as bugs. Each was reproduced, and 7 to 11 give no warning. The worst is first. A *bool* is a byte with 2 to 255
+unused, and *Entry* is an optional record of id u32 and flag bool.
+
+7. **A fallback doesn't stop newer firmware's message from reading as "no message".** Take an optional message
+   with a fallback, whose header is kind u8 and urgent bool. With `hide_tags`, kind 77 with urgent = 2 reads as
+   none, though the message itself reads as its fallback. Firmware that adds kinds may well add values to other
+   fields. Should a message with a fallback offer no niche?
+8. **A variant isn't laid out like C's tag and union, even when the size matches.** With `min_tag_size: 4`, a
+   variant of u32 and u64 has size 16 and its u32 at 4. In gcc, a u32 tag and that union have size 16 and the u32
+   at 8. A `:message` matches C. Only NOTES.md says where a variant's payloads go. Should README.md warn of it?
+9. **Nor is a header laid out like a C struct of its own.** With the header length u32, kind u8, a u16 payload is
+   at 6 of 8 bytes. If the firmware declares that header as its own struct, gcc has it at 8 of 12. The tag can't be
+   inside a nested record, so the user has to know to add a padding field.
+10. **Storing the host case can leave the old case in place.** With `hide_tags`, store none in an Entry, then
+    store some and write only its id. It still reads as none. Without `hide_tags` it reads as some. README.md says
+    to write a valid payload, but code that worked breaks when the rule is turned on.
+11. **A zeroed buffer changes its meaning with `hide_tags`.** An Entry whose bytes are all 0 reads as none without
+    the rule, and as some with it. So a freshly cleared shared buffer seems to hold a value.
+12. **A frame that's cut short either panics or looks whole.** Take a message of 16 bytes whose kind is at 2.
+    `read_case` panics on its first 2 bytes, and gives a case on its first 3. A tool has to check the length first.
+13. **A path can stand for two places.** A bad alignment in the header field x, or in the case x, gives the same
+    error. A field named `a.b` prints the same path as the field b of a.
+
+README.md's other limits behaved as it says. Locating each of 100,000 cases took 21 s. 50,000 levels of messages
+were laid out, and 100,000 ran out of stack. `min_tag_size: 3` panics, and `max_size` doesn't look inside `:known`.
