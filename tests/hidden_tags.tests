@@ -1,10 +1,8 @@
-import layout { Layout, Rules, Tag }
+import layout { Rules, Tag }
 import ./samples {
-  Sample, bool, empty, extent, lay_out, optional, plain_enum, pointer, record, sized, uint, variant,
+  bool, empty, extent, hiding, lay_out, optional, plain_enum, pointer, record, sized, uint, variant,
   variant_of, with_unused,
 }
-
-fn hiding(type: Sample) -> Layout { lay_out(type, Rules { hide_tags: true }) }
 
 test "an optional pointer is just a pointer, and null means none" {
   link = hiding(optional(pointer()))

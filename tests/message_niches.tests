@@ -1,12 +1,10 @@
-import layout { Layout, Niche, Rules }
+import layout { Niche }
 import ./samples {
-  Sample, bool, command, empty, lay_out, optional, plain_enum, report, tag_only, uint, variant_of,
-  with_fallback, with_unused,
+  Sample, bool, command, empty, hiding, lay_out, optional, plain_enum, report, tag_only, uint,
+  variant_of, with_fallback, with_unused,
 }
 
 const most = u64.max_value()
-
-fn hiding(type: Sample) -> Layout { lay_out(type, Rules { hide_tags: true }) }
 
 // An optional's size, its tag's offset and the number that means none.
 fn none_in(type: Sample) -> (Int, Int, u64?) {

@@ -50,6 +50,11 @@ pub fn report(write: u64 = 129) -> Sample {
   ])
 }
 
+// A message that lists one kind, and has no fallback.
+pub fn ping(kind: Sample = uint(1)) -> Sample {
+  :message([("kind", kind)], "kind", [("ping", 1, empty())])
+}
+
 pub fn with_fallback(message: Sample, fallback: Str) -> Sample {
   :message(header, tag, cases) = message else panic("it isn't a message without a fallback")
   :message_with_fallback(header, tag, cases, fallback)
@@ -66,6 +71,8 @@ fn numbered(types: [Sample]) -> List<(Text, Sample)> {
 pub fn lay_out(type: Sample, rules: Rules = Rules {}) -> Layout {
   layout.of(type, primitive => primitive, rules)
 }
+
+pub fn hiding(type: Sample) -> Layout { lay_out(type, Rules { hide_tags: true }) }
 
 pub fn extent(of: Layout) -> (Int, Int) { (of.size, of.alignment) }
 
