@@ -16,13 +16,10 @@ pub spec fn Layout.is_valid_at(self, buffer: [u8], at: Int, order: ByteOrder) ->
       variant.is_tagged_as(i, buffer, at, order)
         and case.layout.is_valid_at(buffer, at + case.offset, order)
     }
-    :message(message) => (every field in message.header {
+    // Newer firmware may send a kind that no case has, with any payload.
+    :message(message) => every field in message.header {
       field.layout.is_valid_at(buffer, at + field.offset, order)
-    })
-      and any i, case in message.cases {
-        message.holds_case(i, buffer, at, order)
-          and case.layout.is_valid_at(buffer, at + case.offset, order)
-      }
+    }
   }
 }
 
