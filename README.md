@@ -44,9 +44,9 @@ Your function gives each primitive's size and alignment in bytes, and any range 
 range is of the unsigned number in all of its bytes, so give a signed type's bit patterns. The size
 needn't be a multiple of the alignment. The function may fail, and its failure passes through `of`.
 
-For something that holds nothing, use an empty record. A variant or a message with no cases has no valid
-value, and nor has a primitive whose values are all unused. If a tag is hidden in one, its host is never read
-back, and there's no error, so don't use one as a placeholder.
+For something that holds nothing, use an empty record. A variant with no cases has no valid value, and nor
+has a primitive whose values are all unused. If a tag is hidden in one, its host is never read back, and
+there's no error, so don't use one as a placeholder.
 
 | Rule | Default | Meaning |
 |-|-|-|
@@ -137,8 +137,7 @@ A message's shape holds a `Message`. In a path, `:field` leads into its header a
 | `write_case`, `read_case` | The same on a buffer, in either byte order. The buffer has to hold the tag. |
 
 An enclosing variant can hide its tag in the header field that has the most unused values. The tag's are
-the longest run of numbers that no case has, so don't hide tags around a message whose sender may use
-numbers that you haven't listed, unless it has a fallback.
+only those of its primitive, since a number isn't unused just because no case has it.
 
 ### A fallback case
 If newer firmware may send kinds that you haven't listed, use `:message_with_fallback`, and name one of the
@@ -175,9 +174,7 @@ primitive. `of` refuses a fallback that isn't the name of a case (`:missing_fall
 The fallback is otherwise an ordinary case, so `write_case` stores its own number, which is 0 above. **To
 forward a message with the number that it came with, copy its bytes and don't call `write_case`.**
 
-Naming a fallback doesn't change the message's size, alignment or offsets. But only the unused values of the
-tag's primitive are then left in the tag, so an enclosing variant may hide its tag elsewhere, or need one
-of its own and grow.
+Naming a fallback doesn't change the message's size, alignment or offsets.
 
 ## What's proved
 **Sizes and offsets**
@@ -212,8 +209,8 @@ of its own and grow.
   its primitive's unused values. Then it reads as no case. That goes for `case_of`, and for `read_case` in
   either byte order.
 - A message that's accepted both with a fallback and without has the same size, alignment and offsets.
-- A tag that's hidden in a message never collides with a valid message, even one of an unlisted kind that
-  reads as the fallback.
+- A variant around a message reads back if the message's header fields are valid, whether or not a case has
+  its number, and whatever its payload holds.
 
 **What's refused**
 - A type that has an invalid primitive, a negative count, a repeated name, or a message with a bad tag,
@@ -227,8 +224,7 @@ of its own and grow.
 
 ### Where the proofs stop
 - **A hidden tag is only safe from payloads that are valid.** A payload isn't valid if it holds a value that
-  you called unused, a message with an unlisted number and no fallback, or a variant or a message with no
-  cases. It may then read as another case, with no error.
+  you called unused, or a variant whose tag stands for no case. It may then read as another case, with no error.
 - **They assume one byte order for a hidden tag and the payload that hides it.** If you wrap a big-endian
   message in a variant and hide its tag, read and write that variant as big-endian too. Otherwise a valid
   message may read as another case.

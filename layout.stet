@@ -112,15 +112,11 @@ pub fn of<P: Owned, E>(
       prove field_types[tag].0 == tag_name and is_tag_for(field_types[tag].1, case_types, describe)
       prove is_well_formed(type, describe)
       numbers = case_types.map(case => case.1)
-      prove field_types.find_where(field => field.0 == tag_name) == tag
       proof message_shrinks(
         extents(header),
         declared_extents(field_types, describe, rules),
-        tag,
         extents(cases),
         declared_payloads(case_types, describe, rules),
-        numbers,
-        fallback is not none,
         rules,
       )
       placed = message_layout(header, tag, cases, numbers, fallback)

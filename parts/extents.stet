@@ -44,12 +44,9 @@ pub spec fn declared_extent<P: Owned, E>(
     :record(types) => record_extent(declared_extents(types, describe, rules))
     :variant(types) =>
       variant_extent(declared_extents(types, describe, rules), rules.hide_tags, rules.min_tag_size)
-    :message(fields, tag, cases) | :message_with_fallback(fields, tag, cases, _) => message_extent(
+    :message(fields, _, cases) | :message_with_fallback(fields, _, cases, _) => message_extent(
       declared_extents(fields, describe, rules),
-      fields.find_where(field => field.0 == tag) else -1,
       declared_payloads(cases, describe, rules),
-      cases.map(case => case.1),
-      type is :message_with_fallback(_, _, _, _),
     )
   }
 }
@@ -104,28 +101,14 @@ pub spec fn variant_extent(cases: [Extent], hide_tags: Bool, min_tag_size: TagSi
   }
 }
 
-pub spec fn message_extent(
-  header: [Extent],
-  tag: Int,
-  cases: [Extent],
-  numbers: [u64],
-  has_fallback: Bool,
-) -> Extent {
+pub spec fn message_extent(header: [Extent], cases: [Extent]) -> Extent {
   start = next_multiple(declared_end(header), strictest_alignment(cases))
   alignment: Alignment = max(strictest_alignment(header), strictest_alignment(cases))
   Extent {
     size: next_multiple(start + furthest_end(cases, 0), alignment),
     alignment,
-    spare: header_spare(header, tag, numbers, has_fallback),
+    spare: most_spare(header),
   }
-}
-
-pub spec fn header_spare(header: [Extent], tag: Int, numbers: [u64], has_fallback: Bool) -> Int {
-  if has_fallback { return most_spare(header) }
-  field = header.get(tag) else return 0
-  size = ByteCount.of(field.size) else return 0
-  others = max(most_spare(header[..tag]), most_spare(header[tag + 1..]))
-  max(others, value_count(longest_free_run(numbers, size)))
 }
 
 // The only case that takes any room, if it has a spare value for each of the others.
@@ -260,16 +243,10 @@ proof fn variant_shrinks(cases: [Extent], declared: [Extent], rules: Rules) {
 }
 
 // A message overflows whenever its header would as a record.
-proof fn header_is_no_larger(
-  header: [Extent],
-  tag: Int,
-  cases: [Extent],
-  numbers: [u64],
-  has_fallback: Bool,
-) {
+proof fn header_is_no_larger(header: [Extent], cases: [Extent]) {
   require every field in header { field.size >= 0 }
 
-  spec whole = message_extent(header, tag, cases, numbers, has_fallback)
+  spec whole = message_extent(header, cases)
 
   claim record_extent(header).size <= whole.size
 
@@ -282,21 +259,15 @@ proof fn header_is_no_larger(
 proof fn message_shrinks(
   header: [Extent],
   declared_header: [Extent],
-  tag: Int,
   cases: [Extent],
   declared_cases: [Extent],
-  numbers: [u64],
-  has_fallback: Bool,
   rules: Rules,
 ) {
   require all_shrink(header, declared_header, rules), all_shrink(cases, declared_cases, rules)
-  require 0 <= tag < header.size, 0 < header[tag].size == declared_header[tag].size
-  claim message_extent(header, tag, cases, numbers, has_fallback)
-    .shrinks(message_extent(declared_header, tag, declared_cases, numbers, has_fallback), rules)
+  claim message_extent(header, cases)
+    .shrinks(message_extent(declared_header, declared_cases), rules)
 
   parts_shrink(header, declared_header, 0, rules)
-  parts_shrink(header[..tag], declared_header[..tag], 0, rules)
-  parts_shrink(header[tag + 1..], declared_header[tag + 1..], 0, rules)
   parts_shrink(cases, declared_cases, 0, rules)
 
   spec strictest = strictest_alignment(cases)
@@ -304,6 +275,6 @@ proof fn message_shrinks(
   rounding_keeps_order(
     next_multiple(declared_end(header), strictest) + furthest_end(cases, 0),
     next_multiple(declared_end(declared_header), strictest) + furthest_end(declared_cases, 0),
-    message_extent(header, tag, cases, numbers, has_fallback).alignment,
+    message_extent(header, cases).alignment,
   )
 }

@@ -86,16 +86,3 @@ pub spec fn are_distinct_numbers(numbers: [u64]) -> Bool {
     every i in 0..j { numbers[i] != numbers[j] }
   }
 }
-
-// Whether a niche is in the tag, and is free because no case has its numbers. That's never so with
-// a fallback, which takes such numbers.
-pub spec fn Message.leaves_unused(self, niche: Niche) -> Bool {
-  @fallback is none
-    and niche.offset == @tag().offset
-    and niche.size == @tag().layout.size
-    and are_free(@numbers, niche.first, niche.last)
-}
-
-pub spec fn are_free(taken: [u64], first: Int, last: Int) -> Bool {
-  every number in taken { not first <= number <= last }
-}

@@ -58,7 +58,7 @@ pub spec fn start_together(cases: [Field], end: Int) -> Bool {
 pub spec fn Message.takes_up(self, size: Int, alignment: Int) -> Bool {
   header = @header.map(field => field.layout.extent())
   cases = @cases.map(case => case.layout.extent())
-  needed = message_extent(header, @tag_position, cases, @numbers, @fallback is not none)
+  needed = message_extent(header, cases)
   size == needed.size and alignment == needed.alignment
 }
 
@@ -181,8 +181,7 @@ fn message_layout(
   proved require if fallback is some(case) { case < payloads.size }
 
   spec parts = extents(payloads)
-  spec expected =
-    message_extent(extents(fields), tag_position, parts, numbers, fallback is not none)
+  spec expected = message_extent(extents(fields), parts)
 
   claim if result is some(layout) {
     layout.shape is :message(message)
@@ -201,7 +200,7 @@ fn message_layout(
     expected.size > Int.max_value()
   }
 
-  proof header_is_no_larger(extents(fields), tag_position, parts, numbers, fallback is not none)
+  proof header_is_no_larger(extents(fields), parts)
   record = try record_layout(fields, Rules { reorder_fields: false })
   prove record.shape is :record(_)  // So the panic is never reached.
   :record(header) = record.shape else panic("a record's layout has fields")
@@ -221,8 +220,7 @@ fn message_layout(
   prove is_sound_record(size, alignment, header)
   by_number = index_by_number(numbers)
   message = Message { header, tag_position, cases, numbers, fallback, by_number }
-  niche = message.widest_niche()
-  Layout { size, alignment, shape: Frozen.of(Shape.message(message)), niche }
+  Layout { size, alignment, shape: Frozen.of(Shape.message(message)), niche: record.niche }
 }
 
 // The size of the longest payload, and the alignment of the most strictly aligned.

@@ -84,8 +84,7 @@ fn known_or_same(type: Sample, rules: Rules) -> Sample {
   :known(lay_out(type, rules) catch _ { return type })
 }
 
-// Numbers are near the ends or the middle of the tag's range, so that they clash and their runs
-// tie.
+// Numbers are near the ends or the middle of the tag's range, so that they clash.
 fn random_number(edit rng: Rng, size: Int) -> u64 {
   top = largest(max(size, 1))
   near = u64(rng.below(4))

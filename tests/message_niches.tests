@@ -4,8 +4,6 @@ import ./samples {
   variant_of, with_fallback, with_unused,
 }
 
-const most = u64.max_value()
-
 // An optional's size, its tag's offset and the number that means none.
 fn none_in(type: Sample) -> (Int, Int, u64?) {
   placed = hiding(type)
@@ -13,26 +11,27 @@ fn none_in(type: Sample) -> (Int, Int, u64?) {
 }
 
 test none_in {
-  optional(command())              => (24, 2, 130)
-  optional(optional(command()))    => (24, 2, 131)
-  optional(command(flags: bool())) => (24, 3, 2)
+  optional(command())                                   => (32, 0, 0)
+  optional(optional(command()))                         => (32, 0, 2)
+  optional(command(flags: bool()))                      => (24, 3, 2)
+  optional(command(with_unused(1, 130, 255)))           => (24, 2, 130)
+  optional(optional(command(with_unused(1, 130, 255)))) => (24, 2, 131)
 }
 
 expect lay_out(optional(command())).size == 32
+expect lay_out(optional(command(flags: bool()))).size == 32
 
-// The message's size, and the numbers that it offers.
-fn offer(tag_size: Int, numbers: [u64]) -> (Int, (u64, u64)?) {
-  placed = lay_out(tag_only(uint(tag_size), numbers))
-  (placed.size, placed.niche.map(niche => (niche.first, niche.last)))
-}
-
-test "a tag offers its longest run of free numbers, or the lowest if they tie" {
-  expect offer(1, [0, 128]) == (1, (1, 127))
-  expect offer(1, [127, 0]) == (1, (128, 255))
-  expect offer(1, [200]) == (1, (0, 199))
-  expect offer(1, []) == (1, (0, 255))
-  expect offer(8, [most, 0]) == (8, (1, most - 1))
-  expect offer(8, []) == (8, (0, most))
+test "a number isn't unused just because no case has it" {
+  (size, numbers) = each<(Int, List<u64>)>(
+    (1, [0, 128]),
+    (1, [127, 0]),
+    (1, [200]),
+    (1, []),
+    (8, [u64.max_value(), 0]),
+    (8, []),
+  )
+  placed = lay_out(tag_only(uint(size), numbers))
+  expect placed.size == size and placed.niche is none
 }
 
 test "a payload offers nothing, even if the tag is full" {
@@ -41,12 +40,13 @@ test "a payload offers nothing, even if the tag is full" {
   expect hiding(optional(full)).size == 3
 }
 
-test "a tag offers numbers that no case has, whether or not its primitive could take them" {
-  expect lay_out(tag_only(bool(), [0])).niche == Niche { offset: 0, size: 1, first: 1, last: 255 }
+test "a tag offers just its primitive's unused values, whether it's described or known" {
+  tag = each(bool(), :known(lay_out(bool())))
+  expect lay_out(tag_only(tag, [0])).niche == Niche { offset: 0, size: 1, first: 2, last: 255 }
 }
 
 test "if header fields tie, the first that was declared offers its values" {
-  kind: (Text, Sample) = ("kind", uint(1))
+  kind: (Text, Sample) = ("kind", with_unused(1, 0, 254))
   other: (Text, Sample) = ("other", with_unused(1, 1, 255))
   cases: List<(Text, u64, Sample)> = [("last", 255, empty())]
   expect lay_out(:message([kind, other], "kind", cases)).niche
@@ -57,7 +57,8 @@ test "if header fields tie, the first that was declared offers its values" {
 
 test "a field of no size that ties with the tag comes first, though they have one offset" {
   cases = List.filled_by(255, i => ("{i}", u64(i), empty()))
-  expect lay_out(:message([("never", plain_enum(0)), ("kind", uint(1))], "kind", cases)).niche
+  kind = with_unused(1, 255, 255)
+  expect lay_out(:message([("never", plain_enum(0)), ("kind", kind)], "kind", cases)).niche
     == Niche { offset: 0, size: 0, first: 0, last: 0 }
 }
 
@@ -65,7 +66,7 @@ test "a variant never hides its tag in a number that reads as a fallback" {
   open = with_fallback(report(), "other")
   expect lay_out(open).niche is none
   expect none_in(optional(each(open, :known(lay_out(open))))) == (40, 0, 0)
-  expect none_in(optional(report())) == (32, 2, 2)
+  expect none_in(optional(report())) == (40, 0, 0)
 }
 
 test "with a fallback, a tag offers its primitive's unused values, as any other field does" {

@@ -160,29 +160,13 @@ fn plan_message(
   var start = header[header.size - 1].offset + header[header.size - 1].plan.size
   for payload in payloads { start = round_up(start, payload.plan.alignment) }
 
-  // With a fallback, the only numbers that read as no case are the primitive's unused ones.
-  var offers = copy header
-  if fallback is none {
-    offers[tag_position].plan.niche = longest_run(cases.map(case => i128(case.1)), tag.size)
-  }
-
   Plan {
     ..enclose(header + payloads.map(payload => Part { ..payload, offset: start }), 0),
-    niche: best_niche(offers),
+    niche: best_niche(header),
     tag_position,
     case_numbers: cases.map(case => case.1),
     fallback,
   }
-}
-
-// A run starts at 0 or just after a case's number, and goes on until the next.
-fn longest_run(taken: [i128], size: i128) -> Numbers? {
-  runs = ([i128(0)] + taken.map(number => number + 1)).map(first => {
-    end = taken.filter(number => number >= first).min() else numbers_in(Int(size))
-    Numbers { offset: 0, size, first, count: end - first }
-  })
-
-  runs.filter(run => run.count > 0).sorted_by(run => (-run.count, run.first)).first()
 }
 
 // The smallest type that holds these parts, and a tag of this size at its start.
