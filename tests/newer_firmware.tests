@@ -1,7 +1,8 @@
 // A variant that's around a message mustn't lose it when newer firmware sends something new.
-import layout { ByteOrder, Layout, Niche }
+import layout { ByteOrder, Error, Layout, Niche, Rules }
 import ./samples {
-  hiding, message_of, offsets, optional, ping, tag_only, uint, variant_of, with_unused,
+  Sample, alert, bool, hiding, lay_out, message_of, offsets, optional, ping, tag_only, uint,
+  variant_of, with_fallback, with_unused,
 }
 
 // The positions of an optional's cases.
@@ -54,4 +55,62 @@ test "a big-endian message isn't lost by an optional that's read in the other or
   message_of(hiding(type)).write_case(edit buffer, offsets(placed)[present], 1, :big_endian)
   expect variant_of(placed).read_case(buffer, 0, each(ByteOrder.all)) == present
   expect placed.size == 4 and offsets(placed)[present] == 2
+}
+
+fn open_alert(urgent: Sample = bool()) -> Sample { with_fallback(alert(urgent), "other") }
+
+test "an optional message that has a fallback reads as some, whatever its header holds" {
+  type = each(open_alert(), :known(lay_out(open_alert())))
+  placed = hiding(optional(type))
+  outer = variant_of(placed)
+  start = outer.cases[present].offset
+  var buffer = holding_some(placed)
+  for kind in 0..256 {
+    for urgent in 0..256 {
+      buffer[start] = u8(kind)
+      buffer[start + 1] = u8(urgent)
+      expect outer.read_case(buffer, 0, :little_endian) == present
+    }
+  }
+
+  expect hiding(type).size == 2 and hiding(type).niche is none
+  expect placed.size == 3 and start == 1
+}
+
+test "without a fallback, a tag can be hidden in another header field" {
+  placed = hiding(optional(alert()))
+  expect placed.size == 2
+  expect variant_of(placed).tag.offset == 1 and variant_of(placed).tag_value(absent) == 2
+}
+
+test "with a fallback, even the kinds that were called unused aren't offered" {
+  type = with_fallback(ping(with_unused(1, 200, 255)), "ping")
+  expect hiding(type).niche is none and hiding(optional(type)).size == 2
+}
+
+test "a message that has a fallback offers nothing through the types around it" {
+  expect hiding(optional(:array(open_alert(), 2))).size == 5
+  expect hiding(optional(alert(urgent: open_alert()))).size == 4
+  expect hiding(optional(:variant([("only", open_alert())]))).size == 3
+}
+
+test "a tag can be hidden beside a message that has a fallback" {
+  placed = hiding(optional(:record([("body", open_alert()), ("seen", bool())])))
+  expect placed.size == 3
+  expect variant_of(placed).tag.offset == 2 and variant_of(placed).tag_value(absent) == 2
+}
+
+test "the fields and payloads of a message that has a fallback still hide their own tags" {
+  type = each(
+    open_alert(urgent: optional(bool())),
+    with_fallback(tag_only(uint(1), [1], optional(bool())), "0"),
+  )
+  expect hiding(type).size == 2 and hiding(type).niche is none
+  expect hiding(optional(type)).size == 3
+}
+
+test "an optional message is refused if a tag of its own takes it over the limit" {
+  type = each(ping(), open_alert())
+  rules = Rules { hide_tags: true, max_size: lay_out(type).size }
+  expect lay_out(optional(type), rules) fails Error { path: [], problem: :too_large }
 }

@@ -55,6 +55,14 @@ pub fn ping(kind: Sample = uint(1)) -> Sample {
   :message([("kind", kind)], "kind", [("ping", 1, empty())])
 }
 
+// A message with a second header field, and a case that can be named as its fallback.
+pub fn alert(urgent: Sample = bool()) -> Sample {
+  :message([("kind", uint(1)), ("urgent", urgent)], "kind", [
+    ("ping", 1, empty()),
+    ("other", 0, empty()),
+  ])
+}
+
 pub fn with_fallback(message: Sample, fallback: Str) -> Sample {
   :message(header, tag, cases) = message else panic("it isn't a message without a fallback")
   :message_with_fallback(header, tag, cases, fallback)
