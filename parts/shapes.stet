@@ -24,6 +24,8 @@ pub type Layout {
   claim @shape is :primitive or @size % @alignment == 0
   // A niche comes from a part that every value has.
   claim if @niche is some(niche) { is_sound_niche(@size, @shape, niche) }
+  // A message that has a fallback offers nothing.
+  claim if @shape is :message(message) and message.fallback is not none { @niche is none }
   // No two fields of a record have one name.
   claim if @shape is :record(fields) { are_distinct(fields.map(field => field.name)) }
 

@@ -16,8 +16,9 @@ pub spec fn Layout.is_valid_at(self, buffer: [u8], at: Int, order: ByteOrder) ->
       variant.is_tagged_as(i, buffer, at, order)
         and case.layout.is_valid_at(buffer, at + case.offset, order)
     }
-    // Newer firmware may send a kind that no case has, with any payload.
-    :message(message) => every field in message.header {
+    // Newer firmware may send a kind that no case has, with any payload. If there's a fallback, it
+    // may send anything in the other fields too.
+    :message(message) => message.fallback is not none or every field in message.header {
       field.layout.is_valid_at(buffer, at + field.offset, order)
     }
   }
@@ -80,4 +81,48 @@ pub proof fn case_reads_back(
 
   payload = variant.cases[case]
   niche_is_never_taken(payload.layout, buffer, at + payload.offset, order)
+}
+
+// However deep in a payload a message is, the variant's tag shares no byte with it if it has a
+// fallback. And in the message's own tag, it only uses the primitive's unused values.
+pub proof fn tag_respects_messages(variant: Variant, case: Size, path: [Step]) {
+  require case < variant.cases.size
+
+  spec payload = variant.cases[case]
+  spec tag = variant.tag.numbers()
+
+  claim if payload.layout.locate(path) is some(place) and place.layout.shape is :message(message) {
+    start = payload.offset + place.offset
+    (message.fallback is none or are_apart(tag.offset, tag.size, start, place.layout.size))
+      and tag.respects(message.tag().layout, start + message.tag().offset)
+  }
+
+  niche_respects_parts(payload.layout, path)
+}
+
+// Whether a niche misses the part that's at `at`, or has only values that the part offers.
+pub spec fn Niche.respects(self, part: Layout, at: Int) -> Bool {
+  are_apart(@offset, @size, at, part.size)
+    or (part.niche is some(offered)
+      and @offset == at + offered.offset
+      and @size == offered.size
+      and offered.first <= @first
+      and @last <= offered.last)
+}
+
+proof fn niche_respects_parts(root: Layout, path: [Step]) {
+  claim if root.niche is some(niche) and root.follow(path) is some(end) {
+    niche.respects(end.layout, end.offset)
+  }
+
+  if path.last() is some(step) and root.follow(path[..path.size - 1]) is some(parent) {
+    niche_respects_parts(root, path[..path.size - 1])
+    niche_respects_part(parent.layout, step)
+  }
+}
+
+proof fn niche_respects_part(parent: Layout, step: Step) {
+  claim if parent.niche is some(niche) and parent.step(step) is some(part) {
+    niche.respects(part.layout, part.offset)
+  }
 }
