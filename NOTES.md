@@ -9,7 +9,8 @@ None.
    case or writing its payload never damages another header field, and a payload never touches the tag.
 3. A variant with a valid payload always reads back as the case that was stored, so a hidden tag is
    never mistaken for a valid payload, and a valid payload is never mistaken for a tag. A message is a valid
-   payload if its header's fields are valid, whether or not a case has its number.
+   payload if its header's fields are valid, whether or not a case has its number. One that has a fallback
+   is a valid payload whatever it holds.
 4. Turning reordering on never makes a type larger, and never gets one refused.
 5. An invalid alignment or a size that overflows is refused, and never wraps or panics.
 6. A layout is of the type that was described: no field or case is lost, renamed or resized.
@@ -19,7 +20,8 @@ None.
    case. No other number does, unless the case is the fallback.
 10. With a fallback, every number that the tag's primitive can take reads as a case, and no other does.
 11. Naming a fallback doesn't change that message's size, alignment or offsets.
-12. In a message's tag, an enclosing variant uses only numbers that the user called unused.
+12. No enclosing variant hides its tag in a message that has a fallback, however deeply it's nested, and even
+    as a known layout. In any other message's tag, it uses only numbers that the user called unused.
 
 ## Other rules
 - A record offers the niche that has the most values, or the first that was declared if they tie. Two
@@ -41,5 +43,5 @@ None.
   If two cases have one number, it names both. A path doesn't say whether a name is a field's or a case's.
 - A message's alignment is the strictest of its fields and payloads, even those of no size. Its size reaches
   the end of the header and of the longest payload, rounded up to that alignment.
-- A message offers the niche of the header field that has the most values, or the first that was declared if
-  they tie. The tag counts like any other field, with just its primitive's unused values. Payloads offer none.
+- A message with no fallback offers the niche of the header field that has the most values, or the first that
+  was declared if they tie. The tag counts like any other field. Payloads offer none.

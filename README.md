@@ -136,9 +136,6 @@ A message's shape holds a `Message`. In a path, `:field` leads into its header a
 | `tag_value(case)`, `case_of(number)` | A case's number, and the case that a number reads as, if any. |
 | `write_case`, `read_case` | The same on a buffer, in either byte order. The buffer has to hold the tag. |
 
-An enclosing variant can hide its tag in the header field that has the most unused values. The tag's are
-only those of its primitive, since a number isn't unused just because no case has it.
-
 ### A fallback case
 If newer firmware may send kinds that you haven't listed, use `:message_with_fallback`, and name one of the
 cases last. A number that no case has then reads as that case.
@@ -174,7 +171,23 @@ primitive. `of` refuses a fallback that isn't the name of a case (`:missing_fall
 The fallback is otherwise an ordinary case, so `write_case` stores its own number, which is 0 above. **To
 forward a message with the number that it came with, copy its bytes and don't call `write_case`.**
 
-Naming a fallback doesn't change the message's size, alignment or offsets.
+Naming a fallback doesn't change the message's size, alignment or offsets. But the message then offers no unused
+values, from its tag or from any other field, so a type around it may grow, and may go over `max_size`. Its own
+fields and payloads still follow the rules, and may hide their own tags.
+
+### Hiding a tag in a message
+To let an enclosing variant hide its tag in a message, turn `hide_tags` on, name no fallback, and give the tag's
+primitive or another header field some unused values. The message offers those of the header field that has the
+most, or the first declared if they tie. A number isn't unused just because no case has it.
+
+So an optional message whose header is a plain byte needs a tag of its own. But if that byte is described as
+`Primitive { size: 1, alignment: 1, unused: Unused { first: 200, last: 255 } }`, the optional is no larger than
+the message, and none is stored as kind 200.
+
+**If firmware ever sends one of those values, the message is lost with no error.** Here kind 200 reads as none,
+and 201 to 255 as no case. The same goes for any other header field that hides the tag, such as a flag that gains
+a third value or a variant that gains a case. If newer firmware may do that, name a fallback. No enclosing
+variant then hides its tag in the message, however deeply it's nested, and even if it's `:known`.
 
 ## What's proved
 **Sizes and offsets**
@@ -210,7 +223,9 @@ Naming a fallback doesn't change the message's size, alignment or offsets.
   either byte order.
 - A message that's accepted both with a fallback and without has the same size, alignment and offsets.
 - A variant around a message reads back if the message's header fields are valid, whether or not a case has
-  its number, and whatever its payload holds.
+  its number, and whatever its payload holds. With a fallback, it reads back whatever the message's bytes hold.
+- An enclosing variant's tag shares no byte with a message that has a fallback. In any other message's tag, it
+  uses only the primitive's unused values. Both hold however deeply the message is nested.
 
 **What's refused**
 - A type that has an invalid primitive, a negative count, a repeated name, or a message with a bad tag,

@@ -22,7 +22,8 @@ pub type Type<P: Owned> =
   // The header's fields, the name of the one that is the tag, and the cases. Each case has a name,
   // the number that the tag holds for it, and a payload.
   | message(List<(Text, Type<P>)>, Text, List<(Text, u64, Type<P>)>)
-  // The same, and then the name of the case that a number reads as if no case has it.
+  // The same, and then the name of the case that a number reads as if no case has it. No
+  // enclosing variant hides its tag in such a message.
   | message_with_fallback(List<(Text, Type<P>)>, Text, List<(Text, u64, Type<P>)>, Text)
   // A type that has been laid out already, perhaps under other rules. Its layout is used as it is.
   | known(Layout)
@@ -117,6 +118,7 @@ pub fn of<P: Owned, E>(
         declared_extents(field_types, describe, rules),
         extents(cases),
         declared_payloads(case_types, describe, rules),
+        fallback is not none,
         rules,
       )
       placed = message_layout(header, tag, cases, numbers, fallback)

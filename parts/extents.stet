@@ -47,6 +47,7 @@ pub spec fn declared_extent<P: Owned, E>(
     :message(fields, _, cases) | :message_with_fallback(fields, _, cases, _) => message_extent(
       declared_extents(fields, describe, rules),
       declared_payloads(cases, describe, rules),
+      type is :message_with_fallback(_, _, _, _),
     )
   }
 }
@@ -101,13 +102,13 @@ pub spec fn variant_extent(cases: [Extent], hide_tags: Bool, min_tag_size: TagSi
   }
 }
 
-pub spec fn message_extent(header: [Extent], cases: [Extent]) -> Extent {
+pub spec fn message_extent(header: [Extent], cases: [Extent], has_fallback: Bool) -> Extent {
   start = next_multiple(declared_end(header), strictest_alignment(cases))
   alignment: Alignment = max(strictest_alignment(header), strictest_alignment(cases))
   Extent {
     size: next_multiple(start + furthest_end(cases, 0), alignment),
     alignment,
-    spare: most_spare(header),
+    spare: if has_fallback { 0 } else { most_spare(header) },
   }
 }
 
@@ -243,10 +244,10 @@ proof fn variant_shrinks(cases: [Extent], declared: [Extent], rules: Rules) {
 }
 
 // A message overflows whenever its header would as a record.
-proof fn header_is_no_larger(header: [Extent], cases: [Extent]) {
+proof fn header_is_no_larger(header: [Extent], cases: [Extent], has_fallback: Bool) {
   require every field in header { field.size >= 0 }
 
-  spec whole = message_extent(header, cases)
+  spec whole = message_extent(header, cases, has_fallback)
 
   claim record_extent(header).size <= whole.size
 
@@ -261,11 +262,12 @@ proof fn message_shrinks(
   declared_header: [Extent],
   cases: [Extent],
   declared_cases: [Extent],
+  has_fallback: Bool,
   rules: Rules,
 ) {
   require all_shrink(header, declared_header, rules), all_shrink(cases, declared_cases, rules)
-  claim message_extent(header, cases)
-    .shrinks(message_extent(declared_header, declared_cases), rules)
+  claim message_extent(header, cases, has_fallback)
+    .shrinks(message_extent(declared_header, declared_cases, has_fallback), rules)
 
   parts_shrink(header, declared_header, 0, rules)
   parts_shrink(cases, declared_cases, 0, rules)
@@ -275,6 +277,6 @@ proof fn message_shrinks(
   rounding_keeps_order(
     next_multiple(declared_end(header), strictest) + furthest_end(cases, 0),
     next_multiple(declared_end(declared_header), strictest) + furthest_end(declared_cases, 0),
-    message_extent(header, cases).alignment,
+    message_extent(header, cases, has_fallback).alignment,
   )
 }

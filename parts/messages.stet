@@ -58,7 +58,7 @@ pub spec fn start_together(cases: [Field], end: Int) -> Bool {
 pub spec fn Message.takes_up(self, size: Int, alignment: Int) -> Bool {
   header = @header.map(field => field.layout.extent())
   cases = @cases.map(case => case.layout.extent())
-  needed = message_extent(header, cases)
+  needed = message_extent(header, cases, @fallback is not none)
   size == needed.size and alignment == needed.alignment
 }
 
@@ -181,7 +181,7 @@ fn message_layout(
   proved require if fallback is some(case) { case < payloads.size }
 
   spec parts = extents(payloads)
-  spec expected = message_extent(extents(fields), parts)
+  spec expected = message_extent(extents(fields), parts, fallback is not none)
 
   claim if result is some(layout) {
     layout.shape is :message(message)
@@ -200,7 +200,7 @@ fn message_layout(
     expected.size > Int.max_value()
   }
 
-  proof header_is_no_larger(extents(fields), parts)
+  proof header_is_no_larger(extents(fields), parts, fallback is not none)
   record = try record_layout(fields, Rules { reorder_fields: false })
   prove record.shape is :record(_)  // So the panic is never reached.
   :record(header) = record.shape else panic("a record's layout has fields")
@@ -220,7 +220,10 @@ fn message_layout(
   prove is_sound_record(size, alignment, header)
   by_number = index_by_number(numbers)
   message = Message { header, tag_position, cases, numbers, fallback, by_number }
-  Layout { size, alignment, shape: Frozen.of(Shape.message(message)), niche: record.niche }
+
+  // A fallback is for newer firmware, which may add values to any field.
+  niche = if fallback is none { record.niche } else { none }
+  Layout { size, alignment, shape: Frozen.of(Shape.message(message)), niche }
 }
 
 // The size of the longest payload, and the alignment of the most strictly aligned.

@@ -78,13 +78,15 @@ test "a known layout keeps its fallback" {
   expect message_of(body.layout).read_case(buffer, body.offset, :little_endian) == other
 }
 
-test "whatever a tag holds is either a message or an enclosing hidden tag, and never both" {
+test "an enclosing variant keeps a message, even if its number is unused and reads as no case" {
   type = with_fallback(tag_only(with_unused(1, 100, 109), [1, 2]), "1")
   outer = variant_of(lay_out(optional(type), Rules { hide_tags: true }))
   inner = message_of(outer.cases[1].layout)
   for byte in 0..256 {
-    is_message = inner.read_case([u8(byte)], 0, :little_endian) is not none
-    expect is_message == (outer.read_case([u8(byte)], 0, :little_endian) == 1)
+    var buffer = List.filled(2, u8(byte))
+    outer.write_case(edit buffer, 0, 1, :little_endian)
+    expect outer.read_case(buffer, 0, :little_endian) == 1
+    expect (inner.read_case(buffer, 1, :little_endian) is none) == (100 <= byte <= 109)
   }
 }
 

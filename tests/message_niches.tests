@@ -69,14 +69,17 @@ test "a variant never hides its tag in a number that reads as a fallback" {
   expect none_in(optional(report())) == (40, 0, 0)
 }
 
-test "with a fallback, a tag offers its primitive's unused values, as any other field does" {
+test "a tag offers its unused values as any other field does, unless there's a fallback" {
   kind = with_unused(1, 200, 255)
-  open = with_fallback(tag_only(kind, [1, 2]), "1")
-  expect lay_out(open).niche == Niche { offset: 0, size: 1, first: 200, last: 255 }
-  expect none_in(optional(open)) == (1, 0, 200)
+  closed = tag_only(kind, [1, 2])
+  expect lay_out(closed).niche == Niche { offset: 0, size: 1, first: 200, last: 255 }
+  expect none_in(optional(closed)) == (1, 0, 200)
+  expect lay_out(with_fallback(closed, "1")).niche is none
+  expect none_in(optional(with_fallback(closed, "1"))) == (2, 0, 0)
 
   // The flags have 55, 56 or 57 unused values, against the tag's 56.
   (first, offset, number) = each((201, 2, 200), (200, 2, 200), (199, 3, 199))
-  flagged = with_fallback(command(kind, with_unused(1, u64(first), 255)), "ping")
+  flagged = command(kind, with_unused(1, u64(first), 255))
   expect none_in(optional(flagged)) == (24, offset, u64(number))
+  expect none_in(optional(with_fallback(flagged, "ping"))) == (32, 0, 0)
 }

@@ -162,7 +162,7 @@ fn plan_message(
 
   Plan {
     ..enclose(header + payloads.map(payload => Part { ..payload, offset: start }), 0),
-    niche: best_niche(header),
+    niche: if fallback is none { best_niche(header) } else { none },
     tag_position,
     case_numbers: cases.map(case => case.1),
     fallback,
