@@ -136,6 +136,31 @@ A message's shape holds a `Message`. In a path, `:field` leads into its header a
 | `tag_value(case)`, `case_of(number)` | A case's number, and the case that a number reads as, if any. |
 | `write_case`, `read_case` | The same on a buffer, in either byte order. The buffer has to hold the tag. |
 
+### A header that's a struct of its own
+**A header isn't padded at its end, so a payload may be at the wrong offset if the firmware declares its header
+as a struct of its own.** With the header length u32, kind u8, a u16 payload is at 6 of 8 bytes, where such
+firmware has it at 8 of 12. To match it, end the header with an empty array of that struct. The array takes no
+room, but has the struct's alignment, so it adds the same padding.
+
+```stet
+import local/layout { Primitive, Type }
+
+fn uint(size: Int) -> Type<Int> { :primitive(size) }
+
+fn describe(size: Int) -> Primitive { Primitive { size, alignment: size } }
+
+fn main() {
+  fields: List<(Text, Type<Int>)> = [("length", uint(4)), ("kind", uint(1))]
+  header = fields + [("end", :array(:record(fields), 0))]
+  reading: Type<Int> = :message(header, "kind", [("level", 1, uint(2))])
+
+  placed = layout.of(reading, describe)
+  if placed.locate([:case("level")]) is some(place) {
+    Console.print("level is at {place.offset} of {placed.size}")  // level is at 8 of 12
+  }
+}
+```
+
 ### A fallback case
 If newer firmware may send kinds that you haven't listed, use `:message_with_fallback`, and name one of the
 cases last. A number that no case has then reads as that case.
