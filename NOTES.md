@@ -28,8 +28,7 @@ None.
   niches are never combined, and padding is never used as one.
 - A part of no size is still aligned, and still counts toward its parent's alignment. An array of no
   items offers no niche, and is refused if its item is, or if its stride would overflow.
-- A variant's tag that isn't hidden is at offset 0, is aligned to its size, and numbers the cases from 0. Each
-  payload is at the first offset after it that suits that payload, and not at one shared offset as in a C union.
+- A variant's tag that isn't hidden is aligned to its size.
 - A variant may have no cases, and a primitive's unused range may have all of its values. Such a type
   is accepted, and offers every number that its tag or its bytes can hold as a niche.
 - The caller's own failure gets no path, even if it's a `layout.Error` from another call of `of`.

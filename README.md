@@ -55,6 +55,12 @@ there's no error, so don't use one as a placeholder.
 | `min_tag_size` | 0 | A variant's tag that isn't hidden has at least this many bytes: 0, 1, 2, 4 or 8. |
 | `max_size` | 2^63 - 1 | A type is refused if it or any part of it is larger, even the item of an empty array. A `:known` layout counts as one part, so only its own size is checked. |
 
+A variant's own tag is at offset 0, and each payload is at the first offset after it that suits that payload's
+alignment. If the tag is hidden, they're all at 0. **So a variant isn't a firmware's tag and union, even when their
+sizes match.** With `min_tag_size: 4`, a variant of u32 and u64 takes 16 bytes and has them at 4 and 8, where a
+union has both at 8. Describe a tag and union as a [message](#messages) whose header is only the tag:
+`:message([("kind", uint(4))], "kind", [("small", 0, uint(4)), ("large", 1, uint(8))])`.
+
 `of` fails with an `Error` that has a path and a problem, and prints like `header.id: the alignment 3
 isn't a power of two`. It also refuses a negative size or count, a range that its primitive can't hold,
 a name that's used twice in one record, header or list of cases, and a size that overflows.

@@ -1,6 +1,6 @@
 // Describes a firmware's structs as README.md says to, and in the ways that it warns against.
 import layout { Rules }
-import ./samples { Sample, extent, lay_out, offsets, uint }
+import ./samples { Sample, extent, lay_out, offsets, uint, variant }
 
 fn padded(header: List<(Text, Sample)>) -> List<(Text, Sample)> {
   header + [("end", :array(:record(header), 0))]
@@ -34,4 +34,15 @@ test "a padded header puts a payload where it would be after a struct, under any
   for (name, _) in header {
     expect message.locate([:field(name)]) == firmware.locate([:field("header"), :field(name)])
   }
+}
+
+test "a tag and union is a message, though a variant has the same size" {
+  rules = Rules { min_tag_size: 4 }
+  apart = lay_out(variant([uint(4), uint(8)]), rules)
+  expect apart.size == 16 and offsets(apart) == [4, 8]
+
+  union: Sample =
+    :message([("kind", uint(4))], "kind", [("small", 0, uint(4)), ("large", 1, uint(8))])
+  together = lay_out(union, each(Rules {}, rules))
+  expect together.size == 16 and offsets(together) == [0, 8, 8]
 }
