@@ -22,6 +22,8 @@ None.
 11. Naming a fallback doesn't change that message's size, alignment or offsets.
 12. No enclosing variant hides its tag in a message that has a fallback, however deeply it's nested, and even
     as a known layout. In any other message's tag, it uses only numbers that the user called unused.
+13. The number that's read from a message's tag is exactly the one in its bytes, and stands for the same case,
+    or no case, as reading the case there does.
 
 ## Other rules
 - A record offers the niche that has the most values, or the first that was declared if they tie. Two

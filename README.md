@@ -141,6 +141,7 @@ A message's shape holds a `Message`. In a path, `:field` leads into its header a
 | `fallback` | The position of the fallback case, or none. |
 | `tag_value(case)`, `case_of(number)` | A case's number, and the case that a number reads as, if any. |
 | `write_case`, `read_case` | The same on a buffer, in either byte order. The buffer has to hold the tag. |
+| `read_number` | The number that's in the tag, even if it's unused or no case has it. It takes the same arguments as `read_case`. |
 
 ### A header that's a struct of its own
 **A header isn't padded at its end, so a payload may be at the wrong offset if the firmware declares its header
@@ -191,7 +192,8 @@ fn main() {
   buffer[2] = 77
   if placed.shape is :message(message)
       and message.read_case(buffer, 0, :little_endian) is some(case) {
-    Console.print("kind 77 is {message.cases[case].name}")  // kind 77 is other
+    number = message.read_number(buffer, 0, :little_endian)
+    Console.print("kind {number} is {message.cases[case].name}")  // kind 77 is other
   }
 }
 ```
@@ -252,6 +254,8 @@ variant then hides its tag in the message, however deeply it's nested, and even 
 - With a fallback, a number that no case has reads as the fallback, unless it doesn't fit the tag or is one of
   its primitive's unused values. Then it reads as no case. That goes for `case_of`, and for `read_case` in
   either byte order.
+- `read_number` gives exactly the number in the tag's bytes, in either byte order. It stands for the same case,
+  or no case, as `read_case` gives there.
 - A message that's accepted both with a fallback and without has the same size, alignment and offsets.
 - A variant around a message reads back if the message's header fields are valid, whether or not a case has
   its number, and whatever its payload holds. With a fallback, it reads back whatever the message's bytes hold.
@@ -281,8 +285,8 @@ variant then hides its tag in the message, however deeply it's nested, and even 
 - A `:known` layout keeps the order and the tags that its own rules gave it.
 
 ### Checked at run time
-`tag_value` and `write_case` panic if the case doesn't exist. `read_case` and `write_case` panic if the
-buffer doesn't hold the tag. Building `Rules` panics if `max_size` is negative or `min_tag_size` isn't one
+`tag_value` and `write_case` panic if the case doesn't exist. `read_case`, `read_number` and `write_case` panic
+if the buffer doesn't hold the tag. Building `Rules` panics if `max_size` is negative or `min_tag_size` isn't one
 of the five sizes, so test a number from outside first, as with `TagSize.of`.
 
 ### Only tested
@@ -290,6 +294,7 @@ of the five sizes, so test a number from outside first, as with `TagSize.of`.
 - The order that reordering chooses, and so how much it saves, and whether it rescues a type that's too
   large in declared order. That fields stay where they are if moving them saves nothing.
 - Which unused values a hidden tag goes in when several ranges are equally long, and the order of its numbers.
+- That a header which ends with an empty array of itself is placed like a struct of its own.
 - Speed and depth: test/large.stet lays out a million fields, a million cases and 10,000 levels. It also
   lays out a message of 200,000 cases, and stores and reads back each, within 10 seconds.
 

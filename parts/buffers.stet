@@ -37,11 +37,25 @@ fn Tag.is_inside(self, buffer_size: Size, at: ByteCount) -> Bool {
   @offset <= buffer_size - at and @size <= buffer_size - at - @offset
 }
 
+// Returns the number that's in the tag, even if it's unused or no case has it.
+pub fn Message.read_number(self, buffer: [u8], at: ByteCount, order: ByteOrder) -> u64 {
+  require @tag().is_inside(buffer.size, at)
+
+  claim number_at(buffer, at + @tag().offset, @tag().layout.size, order) is some(number)
+    and result == number
+
+  start = at + @tag().offset
+  number = read_number(buffer[start..start + @tag().layout.size], order)
+  prove number is not none  // So the panic is never reached.
+  number else panic("a message's tag has at most 8 bytes")
+}
+
 // Returns the case that the tag's number reads as, if any, as `case_of` does. It doesn't check the
 // other fields or the payload.
 pub fn Message.read_case(self, buffer: [u8], at: ByteCount, order: ByteOrder) -> Int? {
   require @tag().is_inside(buffer.size, at)
 
+  claim result == @case_of(@read_number(buffer, at, order))
   claim if result is some(case) { @holds_case(case, buffer, at, order) }
   claim every case in 0..@cases.size {
     if @holds_case(case, buffer, at, order) { result == case }
@@ -57,8 +71,7 @@ pub fn Message.read_case(self, buffer: [u8], at: ByteCount, order: ByteOrder) ->
     (result is not none) == @tag().layout.is_valid_at(buffer, at + @tag().offset, order)
   }
 
-  start = at + @tag().offset
-  @case_of(try read_number(buffer[start..start + @tag().layout.size], order))
+  @case_of(@read_number(buffer, at, order))
 }
 
 // Stores a case's own number in the tag, even for the fallback, and changes no other bytes.

@@ -76,7 +76,9 @@ fn check_wide_fallback() {
   :message(message) = placed.shape else panic("it should be a message")
   for number in 0..2 * width {
     expected = if number % 2 == 0 { number / 2 } else { width - 1 }
-    if message.read_case(u32(number).be_bytes(), 0, :big_endian) != expected {
+    bytes = u32(number).be_bytes()
+    if message.read_number(bytes, 0, :big_endian) != u64(number) { panic("{number} wasn't read") }
+    if message.read_case(bytes, 0, :big_endian) != expected {
       panic("{number} didn't read as case {expected}")
     }
   }

@@ -1,5 +1,7 @@
 import layout { ByteOrder, Rules }
-import ./samples { command, lay_out, message_of, sized, tag_only, uint }
+import ./samples {
+  alert, command, lay_out, message_of, ping, sized, tag_only, uint, with_fallback, with_unused,
+}
 
 test "a case is known by its position, and found by its name or its number" {
   message = message_of(lay_out(command()))
@@ -59,4 +61,40 @@ test "a number stands for the case that has it, in whatever order they were decl
   for value in 0..=256 {
     expect message.case_of(u64(value)) == numbers.find(u64(value))
   }
+}
+
+test "the number that arrived can be read, until the fallback's own is stored" {
+  order = each(ByteOrder.all)
+  message = message_of(lay_out(with_fallback(alert(), "other")))
+  other = message.case_named("other") else panic("it has that case")
+  var buffer = List.filled(10, u8(77))
+  expect message.read_number(buffer, 8, order) == 77
+    and message.read_case(buffer, 8, order) == other
+
+  message.write_case(edit buffer, 8, other, order)
+  expect message.read_number(buffer, 8, order) == 0
+}
+
+test "a number can be read even if it stands for no case" {
+  order = each(ByteOrder.all)
+  limited = ping(with_unused(1, 200, 255))
+  (type, byte) = each((ping(), 77), (limited, 255), (with_fallback(limited, "ping"), 255))
+  message = message_of(lay_out(type))
+  buffer = List.filled(9, u8(byte))
+  expect message.read_number(buffer, 8, order) == u64(byte)
+  expect message.read_case(buffer, 8, order) is none
+}
+
+test "a number is read from all of the tag's bytes, in the order that's asked for" {
+  odd = message_of(lay_out(ping(sized(3, 1))))
+  expect odd.read_number([1, 2, 3], 0, :big_endian) == 66_051
+  expect odd.read_number([1, 2, 3], 0, :little_endian) == 197_121
+
+  wide = message_of(lay_out(ping(uint(8))))
+  expect wide.read_number(List.filled(8, u8(255)), 0, each(ByteOrder.all)) == u64.max_value()
+}
+
+test "a number can be read from a buffer that ends at the tag" {
+  message = message_of(lay_out(command()))
+  expect message.read_number([1, 2, 3, 4], 1, :little_endian) == 4
 }
