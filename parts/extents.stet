@@ -272,6 +272,7 @@ proof fn message_shrinks(
   parts_shrink(header, declared_header, 0, rules)
   parts_shrink(cases, declared_cases, 0, rules)
 
+  // The payloads start no later, so the whole message ends no later.
   spec strictest = strictest_alignment(cases)
   rounding_keeps_order(declared_end(header), declared_end(declared_header), strictest)
   rounding_keeps_order(

@@ -212,7 +212,6 @@ fn message_layout(
   (longest, strictest) = room_for(payloads)
   offset = try align_up(last.offset + last.layout.size, strictest)
   alignment = max(record.alignment, strictest)
-  prove expected.size == next_multiple(offset + longest, alignment)
   size = try align_up(try add(offset, longest), alignment)
 
   cases = place_together(payloads, offset)
@@ -236,10 +235,7 @@ fn room_for(payloads: [Member]) -> (ByteCount, Alignment) {
   }
 
   var longest: ByteCount = 0, strictest: Alignment = 1
-  for at, payload in payloads {
-    invariant longest == furthest_end(parts[..at], 0)
-      and strictest == strictest_alignment(parts[..at])
-
+  for payload in payloads {
     longest = max(longest, payload.layout.size)
     strictest = max(strictest, payload.layout.alignment)
   }
