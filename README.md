@@ -275,6 +275,7 @@ variant then hides its tag in the message, however deeply it's nested, and even 
 ### Where the proofs stop
 - **A hidden tag is only safe from payloads that are valid.** A payload isn't valid if it holds a value that
   you called unused, or a variant whose tag stands for no case. It may then read as another case, with no error.
+  What's inside a message's payload, or a message that has a fallback, doesn't count.
 - **They assume one byte order for a hidden tag and the payload that hides it.** If you wrap a big-endian
   message in a variant and hide its tag, read and write that variant as big-endian too. Otherwise a valid
   message may read as another case.
