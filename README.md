@@ -257,8 +257,9 @@ variant then hides its tag in the message, however deeply it's nested, and even 
 - `read_number` gives exactly the number in the tag's bytes, in either byte order. It stands for the same case,
   or no case, as `read_case` gives there.
 - A message that's accepted both with a fallback and without has the same size, alignment and offsets.
-- A variant around a message reads back if the message's header fields are valid, whether or not a case has
-  its number, and whatever its payload holds. With a fallback, it reads back whatever the message's bytes hold.
+- A variant around a message reads back if the message's header fields are valid, and so is anything beside the
+  message. It doesn't matter whether a case has its number, or what its payload holds. With a fallback, the
+  header's fields needn't be valid either.
 - An enclosing variant's tag shares no byte with a message that has a fallback. In any other message's tag, it
   uses only the primitive's unused values. Both hold however deeply the message is nested.
 
