@@ -1,6 +1,7 @@
 import layout { ByteOrder, Rules, Variant }
 import ./samples {
-  Sample, bool, lay_out, optional, plain_enum, record, uint, variant_of, with_unused,
+  Sample, absent, bool, hiding, lay_out, optional, plain_enum, present, record, uint, variant_of,
+  with_unused,
 }
 
 fn cases_of(type: Sample) -> Variant { variant_of(lay_out(type, Rules { hide_tags: true })) }
@@ -67,4 +68,23 @@ test "a tag that's hidden in a type with no valid value never stands for its hos
 
   own.write_case(edit buffer, 0, 1, :little_endian)
   expect own.read_case(buffer, 0, :little_endian) == 1
+}
+
+fn entry() -> Sample { optional(:record([("id", uint(4)), ("seen", bool())])) }
+
+test "a zeroed buffer may read as another case once the tag is hidden" {
+  (placed, size, case) = each((lay_out(entry()), 12, absent), (hiding(entry()), 8, present))
+  expect placed.size == size
+  expect variant_of(placed).read_case(List.filled(size, u8(0)), 0, each(ByteOrder.all)) == case
+}
+
+test "storing the host leaves the old case in place, until its payload is valid" {
+  order = each(ByteOrder.all)
+  cases = variant_of(hiding(entry()))
+  var buffer = List.filled(8, u8(0))
+  cases.write_case(edit buffer, 0, absent, order)
+  cases.write_case(edit buffer, 0, present, order)
+  expect buffer == [0, 0, 0, 0, 2, 0, 0, 0] and cases.read_case(buffer, 0, order) == absent
+  buffer[4] = 1
+  expect cases.read_case(buffer, 0, order) == present
 }

@@ -1,7 +1,7 @@
 import layout { Rules, Tag }
 import ./samples {
-  bool, empty, extent, hiding, lay_out, optional, plain_enum, pointer, record, sized, uint, variant,
-  variant_of, with_unused,
+  absent, bool, empty, extent, hiding, lay_out, optional, plain_enum, pointer, record, sized, uint,
+  variant, variant_of, with_unused,
 }
 
 test "an optional pointer is just a pointer, and null means none" {
@@ -36,6 +36,17 @@ test "nested variants share a niche until it runs out" {
 test "a tag can be hidden in another tag" {
   expect hiding(optional(plain_enum(255))).size == 1
   expect hiding(optional(plain_enum(256))).size == 2
+}
+
+test "min_tag_size doesn't widen a hidden tag, and a tag can be hidden in one that it widened" {
+  rules = Rules { hide_tags: true, min_tag_size: 4 }
+  expect lay_out(optional(bool()), rules).size == 1
+  expect lay_out(optional(uint(1)), rules).size == 8
+
+  nested = lay_out(optional(optional(uint(1))), rules)
+  outer = variant_of(nested)
+  expect nested.size == 8 and outer.tag_value(absent) == 2
+  expect outer.tag.offset == 0 and outer.tag.size == 4
 }
 
 test "a tag isn't hidden where it has no room, or a second payload could overwrite it" {

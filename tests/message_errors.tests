@@ -1,4 +1,4 @@
-import layout { Error, Rules }
+import layout { Error, Primitive, Rules }
 import ./samples {
   Sample, bool, command, empty, lay_out, record, report, sized, tag_only, uint, with_fallback,
 }
@@ -106,4 +106,29 @@ test "a fallback is looked for after the cases' faults, and before the size" {
 
   overflowing = tag_only(uint(1), [0], :array(uint(1), most))
   expect verdict(with_fallback(overflowing, "unknown")) == "the fallback \"unknown\" isn't a case"
+}
+
+// Two messages with an invalid primitive named x, which is a field of one and a case of the other.
+fn faulty_at_x() -> List<Sample> {
+  [
+    :message([("kind", uint(1)), ("x", uint(3))], "kind", []),
+    :message([("kind", uint(1))], "kind", [("x", 1, uint(3))]),
+  ]
+}
+
+test "a header field and a case of one name have the same path" {
+  expect verdict(each(faulty_at_x())) == "x: the alignment 3 isn't a power of two"
+}
+
+// Fails for an invalid primitive, with the error from a call of `of` that has it as a field.
+fn describe_by_laying_out(primitive: Primitive) -> Primitive fails Error {
+  _ = lay_out(:record([("inner", :primitive(primitive))]))
+  primitive
+}
+
+test "the caller's failure gets no path in a message, even if it's another call's Error" {
+  expect layout.of(each(faulty_at_x()), describe_by_laying_out) fails Error {
+    path: ["inner"],
+    problem: :invalid_alignment(3),
+  }
 }

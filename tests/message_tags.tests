@@ -98,3 +98,15 @@ test "a number can be read from a buffer that ends at the tag" {
   message = message_of(lay_out(command()))
   expect message.read_number([1, 2, 3, 4], 1, :little_endian) == 4
 }
+
+test "a case can be read and stored in a buffer that ends before its payload" {
+  placed =
+    lay_out(:message([("length", uint(2)), ("kind", uint(1))], "kind", [("wake", 9, uint(8))]))
+  expect placed.size == 16
+
+  order = each(ByteOrder.all)
+  expect message_of(placed).read_case([0, 0, 9], 0, order) == 0
+  var buffer: List<u8> = [7, 7, 7]
+  message_of(placed).write_case(edit buffer, 0, 0, order)
+  expect buffer == [7, 7, 9]
+}

@@ -1,13 +1,9 @@
 // A variant that's around a message mustn't lose it when newer firmware sends something new.
 import layout { ByteOrder, Error, Layout, Niche, Rules }
 import ./samples {
-  Sample, alert, bool, hiding, lay_out, message_of, offsets, optional, ping, tag_only, uint,
-  variant_of, with_fallback, with_unused,
+  Sample, absent, alert, bool, empty, hiding, lay_out, message_of, offsets, optional, ping, present,
+  tag_only, uint, variant_of, with_fallback, with_unused,
 }
-
-// The positions of an optional's cases.
-const absent = 0
-const present = 1
 
 // A buffer for an optional, in which some has been stored.
 fn holding_some(placed: Layout) -> List<u8> {
@@ -55,6 +51,15 @@ test "a big-endian message isn't lost by an optional that's read in the other or
   message_of(hiding(type)).write_case(edit buffer, offsets(placed)[present], 1, :big_endian)
   expect variant_of(placed).read_case(buffer, 0, each(ByteOrder.all)) == present
   expect placed.size == 4 and offsets(placed)[present] == 2
+}
+
+test "a tag that's hidden in a message has to be read in the message's byte order" {
+  type: Sample = :message([("kind", with_unused(2, 512, 1_023))], "kind", [("ping", 2, empty())])
+  placed = hiding(optional(type))
+  expect placed.size == 2
+  expect variant_of(placed).read_case([0, 2], 0, :big_endian) == present
+  expect variant_of(placed).read_case([0, 2], 0, :little_endian) == absent
+  expect variant_of(placed).read_case([2, 1], 0, :big_endian) is none
 }
 
 fn open_alert(urgent: Sample = bool()) -> Sample { with_fallback(alert(urgent), "other") }

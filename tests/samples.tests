@@ -17,6 +17,10 @@ pub fn pointer() -> Sample { with_unused(8, 0, 0) }
 
 pub fn optional(type: Sample) -> Sample { variant([empty(), type]) }
 
+// The positions of an optional's cases.
+pub const absent = 0
+pub const present = 1
+
 // The fields are named by their positions.
 pub fn record(types: [Sample]) -> Sample { :record(numbered(types)) }
 
