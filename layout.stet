@@ -103,33 +103,9 @@ pub fn of<P: Owned, E>(
       proof variant_shrinks(extents(cases), declared_extents(types, describe, rules), rules)
       variant_layout(cases, rules)
     }
-    :message(field_types, tag_name, case_types)
-        | :message_with_fallback(field_types, tag_name, case_types, _) => {
-      header = lay_out_members(field_types, describe, rules)
-      tag = find_tag(header, tag_name)
-      proof tag_is_as_described(header[tag].layout, field_types[tag].1, case_types, describe)
-      cases = lay_out_cases(case_types, header[tag].layout, describe, rules)
-      fallback = find_fallback(type, cases)
-      prove field_types[tag].0 == tag_name and is_tag_for(field_types[tag].1, case_types, describe)
-      prove is_well_formed(type, describe)
-      numbers = case_types.map(case => case.1)
-      proof message_shrinks(
-        extents(header),
-        declared_extents(field_types, describe, rules),
-        extents(cases),
-        declared_payloads(case_types, describe, rules),
-        fallback is not none,
-        rules,
-      )
-      placed = message_layout(header, tag, cases, numbers, fallback)
-      prove is_fallback_of(type, fallback)
-      prove if placed is some(found) { found.is_of(type, describe) }
-      prove if placed is some(found) and found.size <= rules.max_size {
-        found.is_within(type, rules.max_size)
-      }
-
-      placed
-    }
+    :message(fields, tag, cases) => lay_out_message(fields, tag, cases, none, describe, rules)
+    :message_with_fallback(fields, tag, cases, fallback) =>
+      lay_out_message(fields, tag, cases, fallback, describe, rules)
     :array(item_type, count) => {
       if count < 0 { fail refusal(:negative_count(count)) }
       item = of(item_type, describe, rules)

@@ -50,16 +50,21 @@ pub spec fn is_tag_for<P: Owned, E>(
   }
 }
 
-// The code checks the tag's layout, which comes to the same as checking its type.
+// The code checks the tag's layout, which comes to the same as checking its type, whichever field
+// it is.
 proof fn tag_is_as_described<P: Owned, E>(
-  tag: Layout,
-  type: Type<P>,
+  fields: [(Text, Type<P>)],
   cases: [(Text, u64, Type<P>)],
   describe: fn(P) -> Primitive fails E,
 ) {
-  require tag.is_of(type, describe)
-  claim is_tag_for(type, cases, describe)
-    == (tag.can_be_tag() and every case in cases { tag.can_take(case.1) })
+  claim every field in fields {
+    every tag: Layout {
+      if tag.is_of(field.1, describe) {
+        is_tag_for(field.1, cases, describe)
+          == (tag.can_be_tag() and every case in cases { tag.can_take(case.1) })
+      }
+    }
+  }
 }
 
 // Whether a type and each part that it describes are within `max_size`, when every record keeps its

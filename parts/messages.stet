@@ -62,8 +62,86 @@ pub spec fn Message.takes_up(self, size: Int, alignment: Int) -> Bool {
   size == needed.size and alignment == needed.alignment
 }
 
+// Faults are reported in the order of these steps. Returns none if the size overflows.
+fn lay_out_message<P: Owned, E>(
+  field_types: List<(Text, Type<P>)>,
+  tag_name: Str,
+  case_types: List<(Text, u64, Type<P>)>,
+  fallback_name: Str?,
+  describe: fn(P) -> Primitive fails E,
+  rules: Rules,
+) -> Layout? fails Error | E {
+  spec type = message_type(field_types, tag_name, case_types, fallback_name)
+  spec declared = declared_extent(type, describe, rules)
+
+  // These are the claims of `of`, but for its check of `max_size`.
+  claim if is_well_formed(type, describe) and fits_as_declared(type, describe, rules) { succeeds }
+  claim if succeeds {
+    if result is some(layout) {
+      layout.extent().shrinks(declared, rules)
+    } else {
+      declared.size > Int.max_value()
+    }
+  }
+
+  claim if succeeds and result is some(layout) and layout.size <= rules.max_size {
+    layout.is_right_for(type, describe, rules)
+  }
+
+  claim if succeeds and result is some(layout) {
+    layout.shape is :message(message)
+      and message.header.size == field_types.size
+      and message.cases.size == case_types.size
+      and (every i, field in message.header {
+        of(field_types[i].1, describe, rules) returns alone and identical(field.layout, alone)
+      })
+      and every i, case in message.cases {
+        of(case_types[i].2, describe, rules) returns alone and identical(case.layout, alone)
+      }
+  }
+
+  proof tag_is_as_described(field_types, case_types, describe)
+
+  header = lay_out_members(field_types, describe, rules)
+  tag = find_tag(header, tag_name)
+  cases = lay_out_cases(case_types, header[tag].layout, describe, rules)
+  fallback = find_fallback(cases, fallback_name)
+  numbers = case_types.map(case => case.1)
+  placed = message_layout(header, tag, cases, numbers, fallback)
+
+  prove field_types[tag].0 == tag_name and is_tag_for(field_types[tag].1, case_types, describe)
+  prove is_well_formed(type, describe)
+  proof message_shrinks(
+    extents(header),
+    declared_extents(field_types, describe, rules),
+    extents(cases),
+    declared_payloads(case_types, describe, rules),
+    fallback is not none,
+    rules,
+  )
+  prove is_fallback_of(type, fallback)
+  prove if placed is some(found) { found.is_of(type, describe) }
+  prove if placed is some(found) and found.size <= rules.max_size {
+    found.is_within(type, rules.max_size)
+  }
+
+  placed
+}
+
+// The type that has these parts.
+spec fn message_type<P: Owned>(
+  fields: List<(Text, Type<P>)>,
+  tag: Str,
+  cases: List<(Text, u64, Type<P>)>,
+  fallback: Str?,
+) -> Type<P> {
+  name = fallback else return :message(fields, tag, cases)
+  :message_with_fallback(fields, tag, cases, name)
+}
+
 fn find_tag(header: [Member], name: Str) -> Size fails Error {
-  // A user's build needs this for an index in `of`, and only uses a claim that's short and simple.
+  // A user's build needs this for the caller's index, and only uses a claim that's short and
+  // simple.
   claim if succeeds { result < header.size }
 
   claim if succeeds {
@@ -153,9 +231,9 @@ fn check_number(case: Str, number: u64, tag: Layout) fails Error {
   }
 }
 
-// Returns none if the type doesn't name a fallback.
-fn find_fallback<P: Owned>(type: Type<P>, cases: [Member]) -> Size? fails Error {
-  :message_with_fallback(_, _, _, name) = type else return none
+// Returns none if no fallback is named.
+fn find_fallback(cases: [Member], fallback_name: Str?) -> Size? fails Error {
+  name = try fallback_name
   cases.find_where(case => case.name == name) else fail refusal(:missing_fallback(name))
 }
 
