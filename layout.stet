@@ -8,7 +8,7 @@ must only panic explicitly
 part parts/sizes, parts/shapes, parts/errors, parts/primitives, parts/records, parts/arrays
 part parts/variants, parts/tags, parts/niches, parts/reordering, parts/places
 part parts/numbers, parts/buffers, parts/values, parts/extents, parts/acceptance
-part parts/messages, parts/message_tags
+part parts/members, parts/messages, parts/message_tags
 
 // A type to lay out. P is the caller's own type for naming a primitive.
 pub type Type<P: Owned> =
@@ -122,50 +122,6 @@ pub fn of<P: Owned, E>(
   }
 }
 
-fn lay_out_members<P: Owned, E>(
-  types: [(Text, Type<P>)],
-  describe: fn(P) -> Primitive fails E,
-  rules: Rules,
-) -> List<Member> fails Error | E {
-  spec are_valid = are_distinct(types.map(member => member.0))
-    and every member in types { is_well_formed(member.1, describe) }
-  spec all_fit = every member in types { fits_as_declared(member.1, describe, rules) }
-
-  claim if are_valid and all_fit { succeeds }
-  claim if succeeds { are_valid and (all_fit or rules.reorder_fields) }
-  claim if succeeds { result.size == types.size and have_distinct_names(result) }
-  claim if succeeds {
-    every i, member in result {
-      member.name == types[i].0
-        and member.layout.is_right_for(types[i].1, describe, rules)
-        and of(types[i].1, describe, rules) returns alone
-        and identical(member.layout, alone)
-    }
-  }
-
-  var members = List<Member>(), names = Set<Str>()
-  for at, (name, type) in types {
-    invariant members.size == at and have_distinct_names(members)
-    invariant every i, member in members {
-      member.name == types[i].0
-        and member.layout.is_right_for(types[i].1, describe, rules)
-        and of(types[i].1, describe, rules) returns alone
-        and identical(member.layout, alone)
-    }
-
-    invariant every i in 0..at { names.has(types[i].0) }
-    invariant every seen in names {
-      any i in 0..at { types[i].0 == seen }
-    }
-
-    if not names.add(name) { fail refusal(:duplicate_name(name)) }
-    layout = of(type, describe, rules) catch Error(error) { fail error.inside(name) }
-    members.push(Member { name, layout })
-  }
-
-  members
-}
-
 // Whether a layout's own fields or tag are where the rules ask for them. Other programs that share
 // its bytes rely on this, and a layout of the right size could still break it.
 pub spec fn Layout.obeys(self, rules: Rules) -> Bool {
@@ -179,20 +135,6 @@ pub spec fn Layout.obeys(self, rules: Rules) -> Bool {
     // No rule changes where a message's own parts go.
     :primitive | :array(_) | :message(_) => true
   }
-}
-
-// What `of` claims when it succeeds, gathered up for the proof about a type's members.
-spec fn Layout.is_right_for<P: Owned, E>(
-  self,
-  type: Type<P>,
-  describe: fn(P) -> Primitive fails E,
-  rules: Rules,
-) -> Bool {
-  @is_of(type, describe)
-    and @is_within(type, rules.max_size)
-    and @extent().shrinks(declared_extent(type, describe, rules), rules)
-    and is_well_formed(type, describe)
-    and (fits_as_declared(type, describe, rules) or rules.reorder_fields)
 }
 
 // Whether a layout has the same names, counts, numbers, fallbacks and primitives as a type, all the

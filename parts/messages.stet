@@ -160,77 +160,6 @@ fn find_tag(header: [Member], name: Str) -> Size fails Error {
   position
 }
 
-fn lay_out_cases<P: Owned, E>(
-  types: [(Text, u64, Type<P>)],
-  tag: Layout,
-  describe: fn(P) -> Primitive fails E,
-  rules: Rules,
-) -> List<Member> fails Error | E {
-  spec are_valid = are_distinct(types.map(case => case.0))
-    and are_distinct_numbers(types.map(case => case.1))
-    and every case in types { tag.can_take(case.1) and is_well_formed(case.2, describe) }
-  spec all_fit = every case in types { fits_as_declared(case.2, describe, rules) }
-
-  claim if are_valid and all_fit { succeeds }
-  claim if succeeds { are_valid and (all_fit or rules.reorder_fields) }
-  claim if succeeds { result.size == types.size and have_distinct_names(result) }
-  claim if succeeds {
-    every i, case in result {
-      case.name == types[i].0
-        and case.layout.is_right_for(types[i].2, describe, rules)
-        and of(types[i].2, describe, rules) returns alone
-        and identical(case.layout, alone)
-    }
-  }
-
-  var cases = List<Member>(), names = Set<Str>(), owners = Map<u64, Str>()
-  for at, (name, number, type) in types {
-    invariant cases.size == at and have_distinct_names(cases)
-    invariant every i, case in cases {
-      case.name == types[i].0
-        and case.layout.is_right_for(types[i].2, describe, rules)
-        and of(types[i].2, describe, rules) returns alone
-        and identical(case.layout, alone)
-    }
-
-    invariant every i in 0..at {
-      names.has(types[i].0) and owners.has(types[i].1) and tag.can_take(types[i].1)
-    }
-
-    invariant every j in 0..at {
-      every i in 0..j { types[i].1 != types[j].1 }
-    }
-
-    invariant every seen in names {
-      any i in 0..at { types[i].0 == seen }
-    }
-
-    invariant every seen, _ in owners {
-      any i in 0..at { types[i].1 == seen }
-    }
-
-    if not names.add(name) { fail refusal(:duplicate_name(name)) }
-    check_number(name, number, tag)
-    if owners.put(number, name) is some(earlier) {
-      fail refusal(:duplicate_number(earlier, name, number))
-    }
-
-    layout = of(type, describe, rules) catch Error(error) { fail error.inside(name) }
-    cases.push(Member { name, layout })
-  }
-
-  cases
-}
-
-fn check_number(case: Str, number: u64, tag: Layout) fails Error {
-  claim succeeds == tag.can_take(number)
-
-  if number > largest_number(tag.size) { fail refusal(:number_too_large(case, number)) }
-  if tag.niche is some(unused) and unused.first <= number <= unused.last {
-    fail refusal(:unused_number(case, number))
-  }
-}
-
 // Returns none if no fallback is named.
 fn find_fallback(cases: [Member], fallback_name: Str?) -> Size? fails Error {
   name = try fallback_name
