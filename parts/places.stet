@@ -73,8 +73,18 @@ fn Layout.step(self, step: Step) -> Place? {
 }
 
 fn place_named(fields: [Field], name: Str) -> Place? {
-  field = fields[try fields.find_where(field => field.name == name)]
+  field = fields[try position_named(fields, name)]
   Place { offset: field.offset, layout: field.layout }
+}
+
+fn position_named(fields: [Field], name: Str) -> Int? {
+  fields.find_where(field => field.name == name)
+}
+
+// Whether this is the position of the only field that has this name, or none if no field has it.
+pub spec fn is_position_named(found: Int?, fields: [Field], name: Str) -> Bool {
+  (if found is some(at) { 0 <= at < fields.size and fields[at].name == name } else { true })
+    and every i, field in fields { field.name != name or found == i }
 }
 
 // Whether a step names one of a layout's own parts, and this place is that part.

@@ -38,12 +38,9 @@ fn Tag.numbers_needed(self, case_count: Size) -> Int {
 }
 
 pub fn Variant.case_named(self, name: Str) -> Int? {
-  claim if result is some(case) { 0 <= case < @cases.size and @cases[case].name == name }
-  claim every i, case in @cases {
-    if case.name == name { result == i }
-  }
+  claim is_position_named(result, @cases, name)
 
-  @cases.find_where(case => case.name == name)
+  position_named(@cases, name)
 }
 
 // Returns the number to store in the tag for a case, or none for the host of a hidden tag.
