@@ -5,7 +5,7 @@ part of layout
 // Returns the case that's stored, or none if the tag doesn't stand for one. It doesn't check the
 // rest of the payload.
 pub fn Variant.read_case(self, buffer: [u8], at: ByteCount, order: ByteOrder) -> Int? {
-  require @tag.is_inside(buffer.size, at)
+  require holds_bytes(buffer, at, @tag.offset, @tag.size)
 
   // A damaged tag is never taken for a case. The host is only found if the number isn't reserved.
   claim if result is some(case) { @is_tagged_as(case, buffer, at, order) }
@@ -21,7 +21,7 @@ pub fn Variant.read_case(self, buffer: [u8], at: ByteCount, order: ByteOrder) ->
 // Stores a case's tag, and changes no other bytes. The host of a hidden tag has nothing to store,
 // since it's writing a valid payload that makes it the case.
 pub fn Variant.write_case(self, edit buffer: [u8], at: ByteCount, case: Int, order: ByteOrder) {
-  require 0 <= case < @cases.size, @tag.is_inside(buffer.size, at)
+  require 0 <= case < @cases.size, holds_bytes(buffer, at, @tag.offset, @tag.size)
 
   claim @is_tagged_as(case, buffer, at, order)
   claim buffer.size == old buffer.size and every i, byte in buffer {
@@ -33,13 +33,9 @@ pub fn Variant.write_case(self, edit buffer: [u8], at: ByteCount, case: Int, ord
   write_number(edit buffer[start..start + @tag.size], number, order)
 }
 
-fn Tag.is_inside(self, buffer_size: Size, at: ByteCount) -> Bool {
-  @offset <= buffer_size - at and @size <= buffer_size - at - @offset
-}
-
 // Returns the number that's in the tag, even if it's unused or no case has it.
 pub fn Message.read_number(self, buffer: [u8], at: ByteCount, order: ByteOrder) -> u64 {
-  require @tag().is_inside(buffer.size, at)
+  require holds_bytes(buffer, at, @tag().offset, @tag().layout.size)
 
   claim number_at(buffer, at + @tag().offset, @tag().layout.size, order) is some(number)
     and result == number
@@ -53,7 +49,7 @@ pub fn Message.read_number(self, buffer: [u8], at: ByteCount, order: ByteOrder) 
 // Returns the case that the tag's number reads as, if any, as `case_of` does. It doesn't check the
 // other fields or the payload.
 pub fn Message.read_case(self, buffer: [u8], at: ByteCount, order: ByteOrder) -> Int? {
-  require @tag().is_inside(buffer.size, at)
+  require holds_bytes(buffer, at, @tag().offset, @tag().layout.size)
 
   claim result == @case_of(@read_number(buffer, at, order))
   claim if result is some(case) { @holds_case(case, buffer, at, order) }
@@ -76,7 +72,7 @@ pub fn Message.read_case(self, buffer: [u8], at: ByteCount, order: ByteOrder) ->
 
 // Stores a case's own number in the tag, even for the fallback, and changes no other bytes.
 pub fn Message.write_case(self, edit buffer: [u8], at: ByteCount, case: Int, order: ByteOrder) {
-  require 0 <= case < @cases.size, @tag().is_inside(buffer.size, at)
+  require 0 <= case < @cases.size, holds_bytes(buffer, at, @tag().offset, @tag().layout.size)
 
   claim @is_tagged_as(case, buffer, at, order)
   claim buffer.size == old buffer.size and every i, byte in buffer {
@@ -87,8 +83,11 @@ pub fn Message.write_case(self, edit buffer: [u8], at: ByteCount, case: Int, ord
   write_number(edit buffer[start..start + @tag().layout.size], @tag_value(case), order)
 }
 
-fn Field.is_inside(self, buffer_size: Size, at: ByteCount) -> Bool {
-  @offset <= buffer_size - at and @layout.size <= buffer_size - at - @offset
+// Whether a buffer has the `size` bytes that start at `at + offset`. This subtracts from the
+// buffer's size because `at + offset + size` could overflow. The first test keeps the second's
+// difference from overflowing too.
+fn holds_bytes(buffer: [u8], at: ByteCount, offset: ByteCount, size: ByteCount) -> Bool {
+  offset <= buffer.size - at and size <= buffer.size - at - offset
 }
 
 // The unsigned number in some of a buffer's bytes, or none if the buffer ends too soon.

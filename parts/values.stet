@@ -73,7 +73,7 @@ pub proof fn case_reads_back(
   at: ByteCount,
   order: ByteOrder,
 ) {
-  require case < variant.cases.size, variant.tag.is_inside(buffer.size, at)
+  require case < variant.cases.size, holds_bytes(buffer, at, variant.tag.offset, variant.tag.size)
   require variant.is_tagged_as(case, buffer, at, order)
   require variant.cases[case].layout.is_valid_at(buffer, at + variant.cases[case].offset, order)
 
