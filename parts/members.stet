@@ -83,9 +83,10 @@ fn reserve_name(edit names: Set<Str>, name: Str) fails Error {
 fn check_number(case: Str, number: u64, tag: Layout) fails Error {
   claim succeeds == tag.can_take(number)
 
-  if number > largest_number(tag.size) { fail refusal(:number_too_large(case, number)) }
-  if tag.niche is some(unused) and unused.first <= number <= unused.last {
-    fail refusal(:unused_number(case, number))
+  fault = number_fault(tag, number) else return
+  match fault {
+    :too_large => fail refusal(:number_too_large(case, number))
+    :unused => fail refusal(:unused_number(case, number))
   }
 }
 

@@ -3,6 +3,17 @@ part of layout
 
 data NumberedCase { number: u64, case: Size }
 
+type NumberFault = too_large | unused
+
+// Why a tag's primitive can't take a number, or none if it can.
+fn number_fault(tag: Layout, number: u64) -> NumberFault? {
+  claim (result is none) == tag.can_take(number)
+
+  if number > largest_number(tag.size) { return :too_large }
+  if tag.niche is some(unused) and unused.first <= number <= unused.last { return :unused }
+  none
+}
+
 pub fn Message.case_named(self, name: Str) -> Int? {
   claim is_position_named(result, @cases, name)
 
@@ -31,10 +42,7 @@ pub fn Message.case_of(self, value: u64) -> Int? {
 
   if @owner_of(value) is some(case) { return case }
   fallback = try @fallback
-  tag = @tag().layout
-  if value > largest_number(tag.size) { return none }
-  if tag.niche is some(unused) and unused.first <= value <= unused.last { return none }
-  fallback
+  if number_fault(@tag().layout, value) is none { fallback } else { none }
 }
 
 // Whether a number is this case's own, or the case is the fallback and the number is one that the
