@@ -1,6 +1,6 @@
-// A program that uses the package. It shows how a sensor's message is laid out under two sets of
-// rules, and a command whose layout the sensor's firmware has fixed. Then it marks a message in a
-// buffer as having no reading.
+// A program that uses the package. It shows how a sensor's status, which is a record, is laid out
+// under two sets of rules. It also shows a command, which is a message whose layout the sensor's
+// firmware has fixed. Then it marks a status in a buffer as faulty.
 import layout { Layout, Primitive, Rules, Type, Unused }
 
 type Scalar = bool | uint8 | uint16 | uint64 | percent
@@ -15,7 +15,7 @@ fn describe(scalar: Scalar) -> Primitive {
   }
 }
 
-fn message() -> Type<Scalar> {
+fn status() -> Type<Scalar> {
   sample: Type<Scalar> =
     :record([("levels", :array(:primitive(:uint16), 2)), ("humidity", :primitive(:percent))])
 
@@ -63,10 +63,10 @@ fn show(name: Str, part: Layout, at: Int, depth: Int = 0) {
         show("{case.name}, {when}", case.layout, at + case.offset, depth + 1)
       }
     }
-    :message(tagged) => {
-      for field in tagged.header { show(field.name, field.layout, at + field.offset, depth + 1) }
-      for i, case in tagged.cases {
-        label = "{case.name}, if {tagged.tag().name} is {tagged.numbers[i]}"
+    :message(message) => {
+      for field in message.header { show(field.name, field.layout, at + field.offset, depth + 1) }
+      for i, case in message.cases {
+        label = "{case.name}, if {message.tag().name} is {message.numbers[i]}"
         show(label, case.layout, at + case.offset, depth + 1)
       }
     }
@@ -79,13 +79,13 @@ fn print_row(offset: Int, size: Int, depth: Int, label: Str) {
 
 fn main() {
   Console.print("offset  size")
-  show("as declared", layout.of(message(), describe), 0)
-  compact = layout.of(message(), describe, Rules { reorder_fields: true, hide_tags: true })
+  show("as declared", layout.of(status(), describe), 0)
+  compact = layout.of(status(), describe, Rules { reorder_fields: true, hide_tags: true })
   show("compact", compact, 0)
   show("command", layout.of(command(), describe), 0)
 
   var buffer = List.filled(compact.size, u8(0))
-  reading = compact.locate([:field("reading")]) else panic("a message has a reading")
+  reading = compact.locate([:field("reading")]) else panic("a status has a reading")
   :variant(variant) = reading.layout.shape else panic("a reading is a variant")
   faulty = variant.case_named("faulty") else panic("a reading can be faulty")
   variant.write_case(edit buffer, reading.offset, faulty, :little_endian)

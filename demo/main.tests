@@ -1,6 +1,6 @@
 import system { FakeLog, FakeStdout }
 
-test "the compact message is half the size, and its tag is in the humidity" {
+test "the compact status is half the size, and its reading's tag is in the humidity" {
   var stdout = FakeStdout.new()
   code = with Console = edit stdout, Log = FakeLog.new() { main() }
   printed = stdout.out.utf8_lossy()

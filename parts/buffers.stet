@@ -10,11 +10,11 @@ pub fn Variant.read_case(self, buffer: [u8], at: ByteCount, order: ByteOrder) ->
   // A damaged tag is never taken for a case. The host is only found if the number isn't reserved.
   claim if result is some(case) { @is_tagged_as(case, buffer, at, order) }
   claim if result is some(case) and @tag.host == case {
-    @tag.numbers().is_avoided(buffer, at, order)
+    @tag.reserved_niche().is_avoided(buffer, at, order)
   }
 
   start = at + @tag.offset
-  number = read_number(buffer[start..start + @tag.size], order) else return try @tag.host
+  number = decode_number(buffer[start..start + @tag.size], order) else return try @tag.host
   @case_of(number)
 }
 
@@ -30,7 +30,7 @@ pub fn Variant.write_case(self, edit buffer: [u8], at: ByteCount, case: Int, ord
 
   number = @tag_value(case) else return
   start = at + @tag.offset
-  write_number(edit buffer[start..start + @tag.size], number, order)
+  encode_number(edit buffer[start..start + @tag.size], number, order)
 }
 
 // Returns the number that's in the tag, even if it's unused or no case has it.
@@ -41,7 +41,7 @@ pub fn Message.read_number(self, buffer: [u8], at: ByteCount, order: ByteOrder) 
     and result == number
 
   start = at + @tag().offset
-  number = read_number(buffer[start..start + @tag().layout.size], order)
+  number = decode_number(buffer[start..start + @tag().layout.size], order)
   prove number is not none  // So the panic is never reached.
   number else panic("a message's tag has at most 8 bytes")
 }
@@ -52,14 +52,14 @@ pub fn Message.read_case(self, buffer: [u8], at: ByteCount, order: ByteOrder) ->
   require holds_bytes(buffer, at, @tag().offset, @tag().layout.size)
 
   claim result == @case_of(@read_number(buffer, at, order))
-  claim if result is some(case) { @holds_case(case, buffer, at, order) }
+  claim if result is some(case) { @tag_reads_as(case, buffer, at, order) }
   claim every case in 0..@cases.size {
-    if @holds_case(case, buffer, at, order) { result == case }
+    if @tag_reads_as(case, buffer, at, order) { result == case }
   }
 
   // What `write_case` stored always reads back, so a fallback never takes another case's place.
   claim every case in 0..@cases.size {
-    if @is_tagged_as(case, buffer, at, order) { result == case }
+    if @tag_has_own_number(case, buffer, at, order) { result == case }
   }
 
   // With a fallback, any valid value of the tag's primitive is some case.
@@ -74,13 +74,13 @@ pub fn Message.read_case(self, buffer: [u8], at: ByteCount, order: ByteOrder) ->
 pub fn Message.write_case(self, edit buffer: [u8], at: ByteCount, case: Int, order: ByteOrder) {
   require 0 <= case < @cases.size, holds_bytes(buffer, at, @tag().offset, @tag().layout.size)
 
-  claim @is_tagged_as(case, buffer, at, order)
+  claim @tag_has_own_number(case, buffer, at, order)
   claim buffer.size == old buffer.size and every i, byte in buffer {
     byte == (old buffer)[i] or 0 <= i - at - @tag().offset < @tag().layout.size
   }
 
   start = at + @tag().offset
-  write_number(edit buffer[start..start + @tag().layout.size], @tag_value(case), order)
+  encode_number(edit buffer[start..start + @tag().layout.size], @tag_value(case), order)
 }
 
 // Whether a buffer has the `size` bytes that start at `at + offset`. This subtracts from the
@@ -105,15 +105,22 @@ pub spec fn Variant.is_tagged_as(self, case: Int, buffer: [u8], at: Int, order: 
     }
 }
 
-// Whether the tag has exactly this case's number.
-pub spec fn Message.is_tagged_as(self, case: Int, buffer: [u8], at: Int, order: ByteOrder) -> Bool {
+// Whether the tag has this case's own number, which is what `write_case` stores.
+pub spec fn Message.tag_has_own_number(
+  self,
+  case: Int,
+  buffer: [u8],
+  at: Int,
+  order: ByteOrder,
+) -> Bool {
   0 <= case < @cases.size
     and number_at(buffer, at + @tag().offset, @tag().layout.size, order) is some(number)
     and number == @numbers[case]
 }
 
-// Whether the tag has a number that reads as this case, which needn't be a fallback's own.
-pub spec fn Message.holds_case(self, case: Int, buffer: [u8], at: Int, order: ByteOrder) -> Bool {
+// Whether the tag has a number that reads as this case. That's only different from
+// `tag_has_own_number` for a fallback, which also takes the numbers that no case has.
+pub spec fn Message.tag_reads_as(self, case: Int, buffer: [u8], at: Int, order: ByteOrder) -> Bool {
   0 <= case < @cases.size
     and number_at(buffer, at + @tag().offset, @tag().layout.size, order) is some(number)
     and @reads_as(number, case)

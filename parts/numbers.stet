@@ -18,7 +18,7 @@ fn largest_number(size: ByteCount) -> u64 {
 }
 
 // Returns none if the number is too large for a u64.
-fn read_number(bytes: [u8], order: ByteOrder) -> u64? {
+fn decode_number(bytes: [u8], order: ByteOrder) -> u64? {
   claim if result is some(number) {
     number == number_in(bytes, order)
   } else {
@@ -36,7 +36,7 @@ fn read_number(bytes: [u8], order: ByteOrder) -> u64? {
   number
 }
 
-fn write_number(edit bytes: [u8], number: u64, order: ByteOrder) {
+fn encode_number(edit bytes: [u8], number: u64, order: ByteOrder) {
   claim bytes.size == old bytes.size
   claim if number <= largest_number(bytes.size) { number_in(bytes, order) == number }
 

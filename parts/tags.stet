@@ -8,7 +8,7 @@ pub type Variant { pub readonly cases: List<Field>, pub readonly tag: Tag }
   claim @tag.first + @tag.numbers_needed(@cases.size) - 1 <= @tag.last <= largest_number(@tag.size)
   // A hidden tag only uses values that its host's payload never takes.
   claim if @tag.host is some(host) {
-    host < @cases.size and @cases[host].has_niche(@tag.numbers())
+    host < @cases.size and @cases[host].has_niche(@tag.reserved_niche())
   }
   // The tag doesn't overlap any other payload.
   claim every i, case in @cases {
@@ -29,7 +29,7 @@ pub data Tag {
   host: Size?,
 } where first <= last
 
-fn Tag.numbers(self) -> Niche {
+fn Tag.reserved_niche(self) -> Niche {
   Niche { offset: @offset, size: @size, first: @first, last: @last }
 }
 
@@ -71,11 +71,11 @@ pub fn Variant.case_of(self, value: u64) -> Int? {
 // The tag's reserved numbers that no case has.
 fn Variant.spare_numbers(self) -> Niche? {
   claim if result is some(niche) { @leaves_unused(niche) }
-  claim value_count(result) == value_count(@tag.numbers()) - @tag.numbers_needed(@cases.size)
+  claim value_count(result) == value_count(@tag.reserved_niche()) - @tag.numbers_needed(@cases.size)
 
   needed = @tag.numbers_needed(@cases.size)
   if needed > @tag.last - @tag.first { return none }
-  Niche { ..@tag.numbers(), first: @tag.first + u64(needed) }
+  Niche { ..@tag.reserved_niche(), first: @tag.first + u64(needed) }
 }
 
 // Whether a niche is in the tag, and has no number that stands for a case.

@@ -89,7 +89,7 @@ pub proof fn tag_respects_messages(variant: Variant, case: Size, path: [Step]) {
   require case < variant.cases.size
 
   spec payload = variant.cases[case]
-  spec tag = variant.tag.numbers()
+  spec tag = variant.tag.reserved_niche()
 
   claim if payload.layout.locate(path) is some(place) and place.layout.shape is :message(message) {
     start = payload.offset + place.offset

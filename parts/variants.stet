@@ -36,7 +36,7 @@ fn hidden_tag(members: [Member]) -> Tag? {
   claim if result is some(tag) {
     tag.host is some(host)
       and host_among(extents(members)) == Int(host)
-      and members[host].layout.niche == tag.numbers()
+      and members[host].layout.niche == tag.reserved_niche()
   } else {
     host_among(extents(members)) is none
   }

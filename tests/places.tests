@@ -1,18 +1,18 @@
 import layout { Layout, Rules, Step }
 import ./samples { command, empty, lay_out, sized, uint }
 
-fn message() -> Layout {
+fn nested_record() -> Layout {
   point = layout.Type.record([("x", uint(2)), ("y", uint(2))])
   body = layout.Type.variant([("ping", empty()), ("path", :array(point, 3))])
   lay_out(:record([("id", uint(4)), ("body", body)]))
 }
 
 test "a path's offsets add up through records, variants and arrays" {
-  place = message().locate([:field("body"), :case("path"), :item(2), :field("y")])
+  place = nested_record().locate([:field("body"), :case("path"), :item(2), :field("y")])
   expect place?.offset == 16 and place?.layout.size == 2
 }
 
-expect message().locate([]) is some(whole) and whole.offset == 0 and whole.layout.size == 20
+expect nested_record().locate([]) is some(whole) and whole.offset == 0 and whole.layout.size == 20
 
 test "a path that doesn't fit the type leads nowhere" {
   paths: List<List<Step>> = [
@@ -26,7 +26,7 @@ test "a path that doesn't fit the type leads nowhere" {
     [:field("body"), :case("path"), :item(Int.max_value())],
   ]
 
-  for path in paths { expect message().locate(path) is none }
+  for path in paths { expect nested_record().locate(path) is none }
 }
 
 test "a part is only found by its whole name" {
