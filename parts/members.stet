@@ -1,7 +1,8 @@
 // Checks and lays out each of a type's fields or cases, before any of them has an offset.
 part of layout
 
-fn lay_out_members<P: Owned, E>(
+// This is inline so that each level of a nested type takes one stack frame, and not two.
+inline fn lay_out_members<P: Owned, E>(
   types: [(Text, Type<P>)],
   describe: fn(P) -> Primitive fails E,
   rules: Rules,
@@ -17,6 +18,7 @@ fn lay_out_members<P: Owned, E>(
   }
 
   var members = List<Member>(), names = Set<Str>()
+  members.reserve(types.size)
   for at, (name, type) in types {
     invariant are_laid_out(members, types, at, describe, rules) and are_names_of(names, members)
 
@@ -27,7 +29,7 @@ fn lay_out_members<P: Owned, E>(
   members
 }
 
-// The same for a message's cases, whose numbers also have to suit the tag and differ.
+// Takes the same steps for a message's cases, whose numbers also have to suit the tag and differ.
 fn lay_out_cases<P: Owned, E>(
   types: [(Text, u64, Type<P>)],
   tag: Layout,
@@ -50,6 +52,7 @@ fn lay_out_cases<P: Owned, E>(
   }
 
   var cases = List<Member>(), names = Set<Str>(), owners = Map<u64, Str>()
+  cases.reserve(types.size)
   for at, (name, number, type) in types {
     invariant are_laid_out(cases, payloads, at, describe, rules) and are_names_of(names, cases)
     invariant every j in 0..at {

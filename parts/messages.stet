@@ -62,8 +62,9 @@ pub spec fn Message.takes_up(self, size: Int, alignment: Int) -> Bool {
   size == needed.size and alignment == needed.alignment
 }
 
-// Faults are reported in the order of these steps. Returns none if the size overflows.
-fn lay_out_message<P: Owned, E>(
+// Faults are reported in the order of these steps. Returns none if the size overflows. It's
+// inline to save stack, as `lay_out_members` is.
+inline fn lay_out_message<P: Owned, E>(
   field_types: List<(Text, Type<P>)>,
   tag_name: Str,
   case_types: List<(Text, u64, Type<P>)>,

@@ -32,7 +32,8 @@ pub spec fn Layout.is_primitive(self, primitive: Primitive) -> Bool {
     }
 }
 
-fn primitive_layout(primitive: Primitive) -> Layout fails Error {
+// This is inline for speed, since most calls of `of` are for a primitive.
+inline fn primitive_layout(primitive: Primitive) -> Layout fails Error {
   claim succeeds == primitive.is_valid()
   claim if succeeds { result.is_primitive(primitive) }
 
