@@ -36,7 +36,7 @@ fn lay_out_cases<P: Owned, E>(
   describe: fn(P) -> Primitive fails E,
   rules: Rules,
 ) -> List<Member> fails Error | E {
-  spec payloads = types.map(case => (case.0, case.2))
+  spec payloads = without_numbers(types)
   spec are_numbers_valid = are_distinct_numbers(types.map(case => case.1))
     and every case in types { tag.can_take(case.1) }
 
@@ -113,6 +113,10 @@ fn lay_out_member<P: Owned, E>(
   Member { name, layout }
 }
 
+spec fn without_numbers<P: Owned>(cases: [(Text, u64, Type<P>)]) -> [(Text, Type<P>)] {
+  cases.map(case => (case.0, case.2))
+}
+
 // Whether no name is repeated, and each type is one that `of` has to accept.
 spec fn are_acceptable<P: Owned, E>(
   types: [(Text, Type<P>)],
@@ -133,6 +137,11 @@ spec fn are_laid_out<P: Owned, E>(
   describe: fn(P) -> Primitive fails E,
   rules: Rules,
 ) -> Bool {
+  claim if result and count == types.size {
+    are_distinct(types.map(member => member.0))
+      and every member in types { is_well_formed(member.1, describe) }
+  }
+
   members.size == count <= types.size
     and have_distinct_names(members)
     and every i, member in members {

@@ -112,20 +112,7 @@ inline fn lay_out_message<P: Owned, E>(
 
   prove field_types[tag].0 == tag_name and is_tag_for(field_types[tag].1, case_types, describe)
   prove is_well_formed(type, describe)
-  proof message_shrinks(
-    extents(header),
-    declared_extents(field_types, describe, rules),
-    extents(cases),
-    declared_payloads(case_types, describe, rules),
-    fallback is not none,
-    rules,
-  )
-  prove is_fallback_of(type, fallback)
-  prove if placed is some(found) { found.is_of(type, describe) }
-  prove if placed is some(found) and found.size <= rules.max_size {
-    found.is_within(type, rules.max_size)
-  }
-
+  proof message_is_right(type, header, cases, placed, describe, rules)
   placed
 }
 
@@ -138,6 +125,59 @@ spec fn message_type<P: Owned>(
 ) -> Type<P> {
   name = fallback else return :message(fields, tag, cases)
   :message_with_fallback(fields, tag, cases, name)
+}
+
+// A message's layout is right for its type if it was put together from the right parts.
+proof fn message_is_right<P: Owned, E>(
+  type: Type<P>,
+  header: [Member],
+  cases: [Member],
+  placed: Layout?,
+  describe: fn(P) -> Primitive fails E,
+  rules: Rules,
+) {
+  require type is :message(fields, tag, case_types)
+      | :message_with_fallback(fields, tag, case_types, _)
+    and are_laid_out(header, fields, fields.size, describe, rules)
+    and are_laid_out(cases, without_numbers(case_types), case_types.size, describe, rules)
+    and if placed is some(layout) {
+      layout.shape is :message(message)
+        and are_placed(message.header, header)
+        and are_placed(message.cases, cases)
+        and message.tag().name == tag
+        and message.numbers == case_types.map(case => case.1)
+        and is_fallback_of(type, message.fallback)
+    } else {
+      true
+    }
+
+  spec has_fallback = type is :message_with_fallback(_, _, _, _)
+  spec declared = declared_extent(type, describe, rules)
+
+  claim message_extent(extents(header), extents(cases), has_fallback).shrinks(declared, rules)
+  claim if declared.size <= rules.max_size {
+    fits_as_declared(type, describe, rules) or rules.reorder_fields
+  }
+
+  claim if placed is some(layout) { layout.is_of(type, describe) }
+  claim if placed is some(layout) and layout.size <= rules.max_size {
+    layout.is_within(type, rules.max_size)
+  }
+
+  if type is :message(fields, _, case_types) | :message_with_fallback(fields, _, case_types, _) {
+    prove every i, case in case_types {
+      cases[i].name == case.0 and cases[i].layout.is_right_for(case.2, describe, rules)
+    }
+
+    message_shrinks(
+      extents(header),
+      declared_extents(fields, describe, rules),
+      extents(cases),
+      declared_payloads(case_types, describe, rules),
+      has_fallback,
+      rules,
+    )
+  }
 }
 
 fn find_tag(header: [Member], name: Str) -> Size fails Error {
