@@ -15,6 +15,11 @@ test message {
   :array(uint(2), 1 << 62)                  => "the size overflows, or is over the rules' max_size"
 }
 
+test "a refusal says where the fault is" {
+  expect message(:record([("header", :record([("id", uint(3))]))]))
+    == "header.id: the alignment 3 isn't a power of two"
+}
+
 test "a path has the names of fields and cases, and nothing for an array" {
   point: Sample = :record([("x", uint(2)), ("y", uint(3))])
   type: Sample = :record([("body", :variant([("ping", empty()), ("path", :array(point, 3))]))])
@@ -26,6 +31,11 @@ data Unknown { name: Text }
 fn describe(name: Text) -> Primitive fails Unknown {
   if name != "byte" { fail Unknown { name } }
   Primitive { size: 1, alignment: 1 }
+}
+
+test "the caller's own failure passes through" {
+  type: Type<Text> = :record([("a", :primitive("quad"))])
+  expect layout.of(type, name => fail Unknown { name }) fails Unknown { name: "quad" }
 }
 
 test "the caller's first failure passes through every kind of type, even an empty array" {

@@ -1,7 +1,7 @@
 import layout { ByteOrder, Message, Rules }
 import ./samples {
-  Sample, lay_out, message_of, optional, report, sized, tag_only, uint, variant_of, with_fallback,
-  with_unused,
+  Sample, extent, lay_out, message_of, offsets, optional, report, sized, tag_only, uint, variant_of,
+  with_fallback, with_unused,
 }
 
 // The positions of a report's cases.
@@ -14,6 +14,18 @@ fn open_report() -> Sample { with_fallback(report(), "other") }
 // A message whose header is only its tag, and whose last case is its fallback.
 fn ending_in_fallback(tag: Sample, numbers: [u64]) -> Message {
   message_of(lay_out(with_fallback(tag_only(tag, numbers), "{numbers.size - 1}")))
+}
+
+test "a layout says which case is the fallback, and naming one moves nothing" {
+  (type, fallback) = each<(Sample, Size?)>((with_fallback(report(), "other"), 1), (report(), none))
+  placed = lay_out(type)
+  expect extent(placed) == (32, 8) and offsets(placed) == [0, 2, 3, 8, 8, 8]
+  expect placed.locate([:case("other"), :item(19)])?.offset == 27
+  expect message_of(placed).fallback == fallback
+}
+
+test "layouts that differ only in their fallbacks aren't equal" {
+  expect lay_out(with_fallback(report(), "other")) != lay_out(with_fallback(report(), "ping"))
 }
 
 test "a number that no case has reads as the fallback, if it fits the tag" {

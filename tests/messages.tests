@@ -1,7 +1,6 @@
 import layout { Rules }
 import ./samples {
-  Sample, command, empty, extent, lay_out, message_of, offsets, record, report, sized, tag_only,
-  uint, with_fallback,
+  Sample, command, empty, extent, lay_out, message_of, offsets, record, sized, tag_only, uint,
 }
 
 const every_rule = Rules { reorder_fields: true, hide_tags: true, min_tag_size: 4 }
@@ -60,16 +59,4 @@ test "a known payload keeps its declared order when reordering is on" {
 test "layouts that have messages can be compared, and used as keys" {
   layouts = Set.of([command(), command(write: 130), command()].map(type => lay_out(type)))
   expect layouts.size == 2 and lay_out(command()) != lay_out(command(write: 130))
-}
-
-test "a layout says which case is the fallback, and naming one moves nothing" {
-  (type, fallback) = each<(Sample, Size?)>((with_fallback(report(), "other"), 1), (report(), none))
-  placed = lay_out(type)
-  expect extent(placed) == (32, 8) and offsets(placed) == [0, 2, 3, 8, 8, 8]
-  expect placed.locate([:case("other"), :item(19)])?.offset == 27
-  expect message_of(placed).fallback == fallback
-}
-
-test "layouts that differ only in their fallbacks aren't equal" {
-  expect lay_out(with_fallback(report(), "other")) != lay_out(with_fallback(report(), "ping"))
 }

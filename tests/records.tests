@@ -1,4 +1,4 @@
-import layout { Error, Type }
+import layout { Error }
 import ./samples { Sample, extent, lay_out, offsets, record, sized, uint }
 
 test "fields in declared order are padded as C pads them" {
@@ -56,20 +56,4 @@ test "a repeated name is refused however far it is from its twin" {
 test "names that are only alike aren't repeats" {
   members = ["a", "ab", "A", "a ", ""].map(name => (Text(name), uint(1)))
   expect lay_out(:record(members)).size == 5 and lay_out(:variant(members)).size == 2
-}
-
-test "a refusal says where the fault is" {
-  _ = lay_out(:record([("header", :record([("id", uint(3))]))])) catch error {
-    expect "{error}" == "header.id: the alignment 3 isn't a power of two"
-    return
-  }
-
-  expect false
-}
-
-data Unknown { name: Text }
-
-test "the caller's own failure passes through" {
-  type: Type<Text> = :record([("a", :primitive("quad"))])
-  expect layout.of(type, name => fail Unknown { name }) fails Unknown { name: "quad" }
 }
