@@ -4,9 +4,7 @@
 import layout { Error, Primitive, Rules, TagSize, Unused }
 import random { Rng }
 import ./model { Plan }
-import ./samples { Sample, empty, lay_out, variant, with_fallback }
-
-const most = Int.max_value()
+import ./samples { Sample, empty, lay_out, most, variant, with_fallback }
 
 type Outcome = accepted(Plan) | refused(Error)
 

@@ -1,5 +1,5 @@
 import layout { Error, Rules }
-import ./samples { extent, lay_out, offsets, record, sized, uint }
+import ./samples { extent, lay_out, most, offsets, record, sized, uint }
 
 expect extent(lay_out(:array(uint(4), 3))) == (12, 4)
 expect extent(lay_out(:array(:array(record([uint(2), uint(1)]), 3), 5))) == (60, 2)
@@ -16,7 +16,6 @@ test "an array of no items takes no room, but is still aligned" {
 }
 
 test "an array can be as long as its size allows" {
-  most = Int.max_value()
   expect lay_out(:array(uint(1), most)).size == most
   expect lay_out(:array(:array(record([]), most), most)).size == 0
   expect lay_out(:array(uint(2), 1 << 62)) fails Error { problem: :too_large, .. }
@@ -36,5 +35,5 @@ test "a long array is accepted under any rules" {
 
 test "an array of no items is refused if its item is, or if its stride overflows" {
   expect lay_out(:array(uint(3), 0)) fails Error { problem: :invalid_alignment(3), .. }
-  expect lay_out(:array(sized(Int.max_value(), 2), 0)) fails Error { problem: :too_large, .. }
+  expect lay_out(:array(sized(most, 2), 0)) fails Error { problem: :too_large, .. }
 }

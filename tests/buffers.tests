@@ -4,7 +4,7 @@ import ./samples {
   with_unused,
 }
 
-fn cases_of(type: Sample) -> Variant { variant_of(lay_out(type, Rules { hide_tags: true })) }
+fn cases_of(type: Sample) -> Variant { variant_of(hiding(type)) }
 
 test "a tag is written in the byte order that's asked for" {
   cases = cases_of(plain_enum(300))

@@ -1,12 +1,7 @@
 import layout { Error, Primitive, Type }
-import ./samples { Sample, empty, lay_out, sized, uint, with_unused }
+import ./samples { Sample, empty, lay_out, sized, uint, verdict, with_unused }
 
-fn message(type: Sample) -> Text {
-  _ = lay_out(type) catch error { return "{error}" }
-  "accepted"
-}
-
-test message {
+test verdict {
   uint(3)                                   => "the alignment 3 isn't a power of two"
   sized(-2, 1)                              => "the size -2 is negative"
   with_unused(1, 2, 256)                    => "2 to 256 isn't a range that the primitive can hold"
@@ -16,7 +11,7 @@ test message {
 }
 
 test "a refusal says where the fault is" {
-  expect message(:record([("header", :record([("id", uint(3))]))]))
+  expect verdict(:record([("header", :record([("id", uint(3))]))]))
     == "header.id: the alignment 3 isn't a power of two"
 }
 

@@ -1,7 +1,7 @@
 import layout { ByteOrder, Message, Rules }
 import ./samples {
-  Sample, extent, lay_out, message_of, offsets, optional, report, sized, tag_only, uint, variant_of,
-  with_fallback, with_unused,
+  Sample, extent, hiding, lay_out, message_of, offsets, open_report, optional, report, sized,
+  tag_only, uint, variant_of, with_fallback, with_unused,
 }
 
 // The positions of a report's cases.
@@ -9,15 +9,13 @@ const ping = 0
 const other = 1
 const write = 2
 
-fn open_report() -> Sample { with_fallback(report(), "other") }
-
 // A message whose header is only its tag, and whose last case is its fallback.
 fn ending_in_fallback(tag: Sample, numbers: [u64]) -> Message {
   message_of(lay_out(with_fallback(tag_only(tag, numbers), "{numbers.size - 1}")))
 }
 
 test "a layout says which case is the fallback, and naming one moves nothing" {
-  (type, fallback) = each<(Sample, Size?)>((with_fallback(report(), "other"), 1), (report(), none))
+  (type, fallback) = each<(Sample, Size?)>((open_report(), 1), (report(), none))
   placed = lay_out(type)
   expect extent(placed) == (32, 8) and offsets(placed) == [0, 2, 3, 8, 8, 8]
   expect placed.locate([:case("other"), :item(19)])?.offset == 27
@@ -25,7 +23,7 @@ test "a layout says which case is the fallback, and naming one moves nothing" {
 }
 
 test "layouts that differ only in their fallbacks aren't equal" {
-  expect lay_out(with_fallback(report(), "other")) != lay_out(with_fallback(report(), "ping"))
+  expect lay_out(open_report()) != lay_out(with_fallback(report(), "ping"))
 }
 
 test "a number that no case has reads as the fallback, if it fits the tag" {
@@ -92,7 +90,7 @@ test "a known layout keeps its fallback" {
 
 test "an enclosing variant keeps a message, even if its number is unused and reads as no case" {
   type = with_fallback(tag_only(with_unused(1, 100, 109), [1, 2]), "1")
-  outer = variant_of(lay_out(optional(type), Rules { hide_tags: true }))
+  outer = variant_of(hiding(optional(type)))
   inner = message_of(outer.cases[1].layout)
   for byte in 0..256 {
     var buffer = List.filled(2, u8(byte))

@@ -1,13 +1,7 @@
 import layout { Error, Primitive, Rules }
 import ./samples {
-  Sample, bool, command, empty, lay_out, record, report, sized, tag_only, uint, with_fallback,
-}
-
-const most = Int.max_value()
-
-fn verdict(type: Sample) -> Text {
-  _ = lay_out(type) catch error { return "{error}" }
-  "accepted"
+  Sample, bool, command, empty, lay_out, most, open_report, record, report, sized, tag_only, uint,
+  verdict, with_fallback,
 }
 
 test verdict {
@@ -99,10 +93,7 @@ test "a fallback is looked for after the cases' faults, and before the size" {
     problem: :missing_fallback("unknown"),
   }
 
-  expect lay_out(with_fallback(report(), "other"), tight) fails Error {
-    path: [],
-    problem: :too_large,
-  }
+  expect lay_out(open_report(), tight) fails Error { path: [], problem: :too_large }
 
   overflowing = tag_only(uint(1), [0], :array(uint(1), most))
   expect verdict(with_fallback(overflowing, "unknown")) == "the fallback \"unknown\" isn't a case"

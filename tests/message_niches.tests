@@ -1,7 +1,7 @@
 import layout { Niche }
 import ./samples {
-  Sample, bool, command, empty, hiding, lay_out, optional, plain_enum, report, tag_only, uint,
-  variant_of, with_fallback, with_unused,
+  Sample, bool, command, empty, hiding, lay_out, open_report, optional, plain_enum, report,
+  tag_only, uint, variant_of, with_fallback, with_unused,
 }
 
 // An optional's size, its tag's offset and the number that means none.
@@ -63,7 +63,7 @@ test "a field of no size that ties with the tag comes first, though they have on
 }
 
 test "a variant never hides its tag in a number that reads as a fallback" {
-  open = with_fallback(report(), "other")
+  open = open_report()
   expect lay_out(open).niche is none
   expect none_in(optional(each(open, :known(lay_out(open))))) == (40, 0, 0)
   expect none_in(optional(report())) == (40, 0, 0)

@@ -1,6 +1,7 @@
 import layout { ByteOrder, Rules }
 import ./samples {
-  alert, command, lay_out, message_of, ping, sized, tag_only, uint, with_fallback, with_unused,
+  alert, command, every_rule, lay_out, message_of, ping, sized, tag_only, uint, with_fallback,
+  with_unused,
 }
 
 test "a case is known by its position, and found by its name or its number" {
@@ -12,7 +13,7 @@ test "a case is known by its position, and found by its name or its number" {
 }
 
 test "storing a case sets its number and no other byte, and no other number reads as a case" {
-  rules = each(Rules {}, Rules { reorder_fields: true, hide_tags: true, min_tag_size: 4 })
+  rules = each(Rules {}, every_rule)
   order = each(ByteOrder.all)
   message = message_of(lay_out(command(), rules))
   var buffer = List.filled(32, u8(7))

@@ -1,9 +1,8 @@
 import layout { Rules }
 import ./samples {
-  Sample, command, empty, extent, lay_out, message_of, offsets, record, sized, tag_only, uint,
+  Sample, command, empty, every_rule, extent, lay_out, message_of, offsets, record, sized, tag_only,
+  uint,
 }
-
-const every_rule = Rules { reorder_fields: true, hide_tags: true, min_tag_size: 4 }
 
 test "a header keeps its order and its tag under any rules, and the payloads start together" {
   placed = lay_out(command(), each(Rules {}, every_rule))

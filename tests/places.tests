@@ -1,5 +1,5 @@
 import layout { Layout, Rules, Step }
-import ./samples { command, empty, lay_out, sized, uint }
+import ./samples { command, empty, every_rule, lay_out, sized, uint }
 
 fn nested_record() -> Layout {
   point = layout.Type.record([("x", uint(2)), ("y", uint(2))])
@@ -48,7 +48,7 @@ test "the last item of the largest array can be found" {
 }
 
 test "a path leads into a message's header, its tag or a payload" {
-  rules = each(Rules {}, Rules { reorder_fields: true, hide_tags: true, min_tag_size: 4 })
+  rules = each(Rules {}, every_rule)
   placed = lay_out(command(), rules)
   expect placed.locate([:field("flags")])?.offset == 3
   expect placed.locate([:field("kind")]) is some(tag) and tag.offset == 2 and tag.layout.size == 1

@@ -1,5 +1,5 @@
 import layout { Error }
-import ./samples { Sample, extent, lay_out, offsets, record, sized, uint }
+import ./samples { Sample, extent, lay_out, most, offsets, record, sized, uint }
 
 test "fields in declared order are padded as C pads them" {
   padded = lay_out(record([uint(1), uint(8), uint(2)]))
@@ -30,7 +30,6 @@ expect extent(lay_out(sized(1, 1 << 62))) == (1, 1 << 62)
 expect lay_out(sized(-1, 1)) fails Error { problem: :negative_size(-1), .. }
 
 test "a record is refused if a field, its padding or the padding at the end overflows" {
-  most = Int.max_value()
   expect lay_out(record([sized(most - 1, 1), uint(1)])).size == most
 
   fields =

@@ -1,5 +1,5 @@
 import layout { Error, Rules }
-import ./samples { bool, lay_out, offsets, optional, record, sized, uint }
+import ./samples { bool, hiding, lay_out, offsets, optional, record, sized, uint }
 
 test "a type can be as large as max_size, and no larger" {
   rules = Rules { max_size: 16 }
@@ -37,7 +37,7 @@ test "a known layout keeps its own order inside a reordered record" {
   expect outer.shape is :record(fields) and offsets(fields[1].layout) == [0, 4, 8]
 }
 
-expect lay_out(optional(:known(lay_out(bool()))), Rules { hide_tags: true }).size == 1
+expect hiding(optional(:known(lay_out(bool())))).size == 1
 
 test "known layouts are shared, so a type with 2^62 fields is quick to lay out" {
   var doubled = lay_out(uint(1))

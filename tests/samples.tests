@@ -3,6 +3,9 @@ import layout { Layout, Message, Primitive, Rules, Type, Unused, Variant }
 
 pub type Sample = Type<Primitive>
 
+pub const most = Int.max_value()
+pub const every_rule = Rules { reorder_fields: true, hide_tags: true, min_tag_size: 4 }
+
 pub fn sized(size: Int, alignment: Int) -> Sample { :primitive(Primitive { size, alignment }) }
 
 pub fn uint(size: Int) -> Sample { sized(size, size) }
@@ -54,6 +57,8 @@ pub fn report(write: u64 = 129) -> Sample {
   ])
 }
 
+pub fn open_report() -> Sample { with_fallback(report(), "other") }
+
 // A message that lists one kind, and has no fallback.
 pub fn ping(kind: Sample = uint(1)) -> Sample {
   :message([("kind", kind)], "kind", [("ping", 1, empty())])
@@ -85,6 +90,12 @@ pub fn lay_out(type: Sample, rules: Rules = Rules {}) -> Layout {
 }
 
 pub fn hiding(type: Sample) -> Layout { lay_out(type, Rules { hide_tags: true }) }
+
+// The error that a type is refused with, as it prints, or else "accepted".
+pub fn verdict(type: Sample) -> Text {
+  _ = lay_out(type) catch error { return "{error}" }
+  "accepted"
+}
 
 pub fn extent(of: Layout) -> (Int, Int) { (of.size, of.alignment) }
 

@@ -1,5 +1,7 @@
 import layout { Error, Rules, Tag }
-import ./samples { empty, extent, lay_out, offsets, plain_enum, sized, uint, variant, variant_of }
+import ./samples {
+  empty, extent, lay_out, most, offsets, plain_enum, sized, uint, variant, variant_of,
+}
 
 test "payloads share the room after the tag" {
   number = lay_out(variant([uint(1), uint(8), uint(2), empty()]))
@@ -41,7 +43,6 @@ test "a case is only found by its whole name" {
 }
 
 test "a variant is refused if its tag or its padding makes it overflow" {
-  most = Int.max_value()
   expect lay_out(variant([sized(most - 1, 1), empty()])).size == most
 
   cases =
