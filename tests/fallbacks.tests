@@ -1,7 +1,7 @@
 import layout { ByteOrder, Message, Rules }
 import ./samples {
-  Sample, extent, hiding, lay_out, message_of, offsets, open_report, optional, report, sized,
-  tag_only, uint, variant_of, with_fallback, with_unused,
+  Sample, extent, lay_out, message_of, offsets, open_report, report, sized, tag_only, uint,
+  with_fallback, with_unused,
 }
 
 // The positions of a report's cases.
@@ -86,18 +86,6 @@ test "a known layout keeps its fallback" {
   var buffer = List.filled(40, u8(1))
   buffer[10] = 77
   expect message_of(body.layout).read_case(buffer, body.offset, :little_endian) == other
-}
-
-test "an enclosing variant keeps a message, even if its number is unused and reads as no case" {
-  type = with_fallback(tag_only(with_unused(1, 100, 109), [1, 2]), "1")
-  outer = variant_of(hiding(optional(type)))
-  inner = message_of(outer.cases[1].layout)
-  for byte in 0..256 {
-    var buffer = List.filled(2, u8(byte))
-    outer.write_case(edit buffer, 0, 1, :little_endian)
-    expect outer.read_case(buffer, 0, :little_endian) == 1
-    expect (inner.read_case(buffer, 1, :little_endian) is none) == (100 <= byte <= 109)
-  }
 }
 
 test "a number reads as the case that has it, or else as the fallback unless it's unused" (

@@ -49,8 +49,8 @@ pub fn command(
 }
 
 // A device's report, with a case for the kinds that a tool hasn't heard of.
-pub fn report(write: u64 = 129) -> Sample {
-  :message([("length", uint(2)), ("kind", uint(1)), ("flags", uint(1))], "kind", [
+pub fn report(kind: Sample = uint(1), write: u64 = 129) -> Sample {
+  :message([("length", uint(2)), ("kind", kind), ("flags", uint(1))], "kind", [
     ("ping", 1, empty()),
     ("other", 0, :array(uint(1), 20)),
     ("write", write, :record([("address", uint(4)), ("data", uint(8))])),
