@@ -70,10 +70,10 @@ test "an empty payload is still aligned" {
 }
 
 test "a niche can end at the largest number, or have every number" {
-  most = u64.max_value()
-  last = hiding(optional(with_unused(8, most, most)))
-  expect variant_of(last).tag_value(0) == most and last.niche is none
+  largest = u64.max_value()
+  last = hiding(optional(with_unused(8, largest, largest)))
+  expect variant_of(last).tag_value(0) == largest and last.niche is none
 
-  never_valid = hiding(optional(with_unused(8, 0, most)))
-  expect never_valid.niche is some(niche) and niche.first == 1 and niche.last == most
+  never_valid = hiding(optional(with_unused(8, 0, largest)))
+  expect never_valid.niche is some(niche) and niche.first == 1 and niche.last == largest
 }
