@@ -42,7 +42,7 @@ None.
   number, its payload), the fallback, the size. So a header that overflows is only reported if nothing else
   is wrong.
 - An error about a message's tag, numbers or fallback has the message's path, and its problem has the name.
-  If two cases have one number, it names both. A path doesn't say whether a name is a field's or a case's.
+  If two cases have one number, it names both.
 - A message's alignment is the strictest of its fields and payloads, even those of no size. Its size reaches
   the end of the header and of the longest payload, rounded up to that alignment.
 - A message never offers the niche of a payload.

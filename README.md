@@ -1,9 +1,18 @@
 # layout
-Works out the size, the alignment and the field offsets of nested records, arrays, variants and
-messages. You bring the primitive types. It can reorder a record's fields to save padding, and hide a
-variant's tag in values that its payload never takes.
+This Stet package works out where data sits in memory. You describe a type that's made of records, arrays,
+variants and messages, and it gives you the type's size, its alignment and the offset of each part. A compiler
+would use it to lay out its data types, and a device tool to arrange messages in a buffer that it shares with
+firmware.
 
-Add it with `stet add PATH/TO/THIS/FOLDER local/layout`, and then:
+You bring the primitive types. If you ask, it reorders a record's fields to save padding, and hides a variant's
+tag in values that its payload never takes. It's proved that every part is aligned, that fields don't overlap,
+and that a variant with a valid payload reads back as the case that was stored. How much reordering saves, and
+which error a bad type gets, are only tested. [What's proved](#whats-proved) has both lists in full.
+
+## Laying out a type
+In your program's folder, add the package with `stet add PATH/TO/THIS/FOLDER local/layout`. Then call `layout.of`
+with a type, and a function that describes your primitives. To try it, save this as src/main.stet and run
+`stet run src/main.stet`.
 
 ```stet
 import local/layout { Primitive, Rules, Type, Unused }
@@ -33,20 +42,36 @@ fn main() {
   }
 }
 ```
-demo/main.stet prints a whole layout, and writes a tag into a buffer.
+
+For a longer example, run `stet run demo/main.stet` in this folder. It prints whole layouts, and writes a tag
+into a buffer.
 
 ## Describing a type
-A `Type` is a `:primitive`, a `:record`, an `:array`, a `:variant`, a `:message`, a `:message_with_fallback`,
-or a `:known` layout that you got earlier. Use `:known` for a named type, so that it's laid out only once,
-or to mix rules, as with a C struct inside a reordered record.
+| A `Type` | What it is |
+|-|-|
+| `:primitive(name)` | One of your own primitives. |
+| `:record(fields)` | Fields that exist together, each with a name and a type. |
+| `:array(item, count)` | A number of items of one type. |
+| `:variant(cases)` | One of several cases, each with a name and a type, which is its *payload*. A number called the *tag* says which case is stored. For a case that holds nothing, use an empty record. |
+| `:message(…)`, `:message_with_fallback(…)` | A header and one of several payloads, as firmware has fixed them. See [Messages](#messages). |
+| `:known(layout)` | A layout that you got earlier. Use it for a named type, so that it's laid out only once, or to mix rules, as with a C struct inside a reordered record. |
 
 Your function gives each primitive's size and alignment in bytes, and any range of unused values. The
 range is of the unsigned number in all of its bytes, so give a signed type's bit patterns. The size
 needn't be a multiple of the alignment. The function may fail, and its failure passes through `of`.
 
-For something that holds nothing, use an empty record. A variant with no cases has no valid value, and nor
-has a primitive whose values are all unused. If a tag is hidden in one, its host is never read back, and
-there's no error, so don't use one as a placeholder.
+## Reading a layout
+`of` returns a `Layout`.
+
+| Member | What it gives |
+|-|-|
+| `size`, `alignment` | The bytes that a value takes, and what its address has to be a multiple of. |
+| `shape` | The kind of type, and its parts in declared order, with their offsets and their own layouts. |
+| `locate(path)` | A nested part and its offset from the start, or none if there's no such part. Each step of the path is `:field(name)`, `:item(index)` or `:case(name)`. |
+| `niche` | The unused values that the type offers for [hiding a tag](#hidden-tags), or none. In a valid value, the niche's `size` bytes at its `offset` never hold a number from `first` to `last`. |
+
+## Choosing the rules
+The third argument of `of` is a `Rules`, which you can leave out.
 
 | Rule | Default | Meaning |
 |-|-|-|
@@ -55,36 +80,41 @@ there's no error, so don't use one as a placeholder.
 | `min_tag_size` | 0 | A variant's tag that isn't hidden has at least this many bytes: 0, 1, 2, 4 or 8. |
 | `max_size` | 2^63 - 1 | A type is refused if it or any part of it is larger, even the item of an empty array. A `:known` layout counts as one part, so only its own size is checked. |
 
+## Variants
 A variant's own tag is at offset 0, and each payload is at the first offset after it that suits that payload's
-alignment. If the tag is hidden, they're all at 0. **So a variant isn't a firmware's tag and union, even when their
-sizes match.** With `min_tag_size: 4`, a variant of u32 and u64 takes 16 bytes and has them at 4 and 8, where a
-union has both at 8. Describe a tag and union as a [message](#messages) whose header is only the tag:
-`:message([("kind", uint(4))], "kind", [("small", 0, uint(4)), ("large", 1, uint(8))])`.
+alignment. With `hide_tags`, the tag may instead be hidden in the niche of one case's payload, and the payloads
+are then all at 0. That case is called the *host*. It has no number, since a valid payload is what marks it.
 
-`of` fails with an `Error` that has a path and a problem, and prints like `header.id: the alignment 3
-isn't a power of two`. It also refuses a negative size or count, a range that its primitive can't hold,
-a name that's used twice in one record, header or list of cases, and a size that overflows.
-
-`of` recurses as deeply as the type is nested, and sets no limit. A native program's stack holds 10,000
-levels, and running out is a panic, so limit the depth of untrusted types. A browser, or a thread of a
-program in another language, may hold far fewer: under 5,000 with a 1 MiB stack. `of` doesn't recurse into
-a `:known` layout.
-
-## Reading a layout
-A `Layout` has a `size`, an `alignment` and a `shape`, which has its parts in declared order.
-`locate(path)` finds a nested part and its offset. A variant's shape holds a `Variant`:
+A variant's shape holds a `Variant`.
 
 | Member | What it gives |
 |-|-|
 | `cases`, `case_named(name)` | Each payload's name, offset and layout. A case is known by its position. |
-| `tag` | The tag's offset and size, its numbers, and the `host` case if it's hidden. |
-| `tag_value(case)` | The number to store. A host has none, since a valid payload is what marks it. |
+| `tag` | The tag's offset and size, the numbers that are reserved for it, and its `host` if it's hidden. |
+| `tag_value(case)` | The number to store, or none for a host. |
 | `case_of(number)` | The case that a number stands for, if any. |
-| `write_case`, `read_case` | The same on a buffer, in either byte order. The buffer has to hold the tag. |
+| `write_case`, `read_case` | The same on a buffer, in either byte order. |
 
-`locate` and `case_named` search the names one by one, so locating each of 10,000 fields takes 0.1 s in
-all, and each of 100,000 about 20 s. To visit every part of a very wide type, loop over its `shape`
-instead. Comparing two layouts with `==` may visit a `:known` part each time it appears.
+**Reading a case doesn't check that the buffer holds the payload,** for a variant or for a message. A buffer that's
+cut short still reads as a case if it holds the tag, and the call panics if it doesn't. So check its length first.
+
+**A variant isn't a firmware's tag and union, even when their sizes match.** With `min_tag_size: 4`, a variant of
+u32 and u64 takes 16 bytes and has them at 4 and 8, where a union has both at 8. Describe a tag and union as a
+[message](#messages) whose header is only the tag.
+
+### Hidden tags
+Turning `hide_tags` on changes what a buffer's bytes mean. Take an optional record of a u32 and a flag, which is a
+variant of none (an empty record) and some (that record). If the flag's unused values are 2 to 255, then some is
+the host, and none is stored as a flag of 2.
+
+- **A zeroed buffer may read as a different case.** Here zeros read as none without the rule, and as some with it.
+- **Storing the host writes nothing.** If you store none and then some, it still reads as none until you write a
+  valid flag.
+- **A hidden tag has to be read and written in its payload's byte order.** If you wrap a big-endian message in a
+  variant and hide its tag, use big-endian for that variant too. Otherwise a valid message may read as another case.
+- **Don't use a type that has no valid value as a placeholder.** That's a variant with no cases, or a primitive
+  whose values are all unused. If a tag is hidden in one, its host is never read back, and there's no error. Use
+  an empty record.
 
 ## Messages
 Use a `:message` where firmware has fixed the layout: a header, one field of which is the tag, and a union
@@ -121,6 +151,7 @@ fn main() {
 
 The header's fields are placed in declared order. Every payload starts at the first offset after the last
 of them that suits the most strictly aligned payload. No rule reorders the header, or hides or widens the tag.
+So a plain tag and union is `:message([("kind", uint(4))], "kind", [("small", 0, uint(4)), ("large", 1, uint(8))])`.
 
 The types of the fields and payloads do follow the rules. **To keep a payload's declared order when
 reordering is on, lay it out without reordering and pass it as `:known`,** as above. Do the same for a
@@ -140,7 +171,7 @@ A message's shape holds a `Message`. In a path, `:field` leads into its header a
 | `cases`, `numbers`, `case_named(name)` | Each case's payload, and its number. A case is known by its position. |
 | `fallback` | The position of the fallback case, or none. |
 | `tag_value(case)`, `case_of(number)` | A case's number, and the case that a number reads as, if any. |
-| `write_case`, `read_case` | The same on a buffer, in either byte order. The buffer has to hold the tag. |
+| `write_case`, `read_case` | The same on a buffer, in either byte order. The buffer has to hold the tag, and nothing checks that it holds the payload. |
 | `read_number` | The number that's in the tag, even if it's unused or no case has it. It takes the same arguments as `read_case`. |
 
 ### A header that's a struct of its own
@@ -222,7 +253,31 @@ and 201 to 255 as no case. The same goes for any other header field that hides t
 a third value or a variant that gains a case. If newer firmware may do that, name a fallback. No enclosing
 variant then hides its tag in the message, however deeply it's nested, and even if it's `:known`.
 
+## Errors
+`of` fails with an `Error` that has a path and a problem, and prints like `header.id: the alignment 3
+isn't a power of two`. It also refuses a negative size or count, a range that its primitive can't hold,
+a name that's used twice in one record, header or list of cases, and a size that overflows.
+
+**Two different places can print the same path.** A message's header field x and its case x both have the path
+`x`, and a field that's named `a.b` prints like the field b of a.
+
+## Very deep or very wide types
+`of` recurses as deeply as the type is nested, and sets no limit. A native program's stack holds 10,000
+levels, and running out is a panic, so **limit the depth of untrusted types.** A browser, or a thread of a
+program in another language, may hold far fewer: under 5,000 with a 1 MiB stack. `of` doesn't recurse into
+a `:known` layout.
+
+Comparing two layouts with `==` may visit a `:known` part each time it appears, so the time can double with each
+level that uses one twice. Hashing a layout, as a `Set` or a `Map` does, can be as slow. `==` can also run out of
+stack on a very long chain of `:known` layouts: 10,000 is fine, but a million isn't.
+
+`locate` and `case_named` search the names one by one, so locating each of 10,000 fields takes 0.1 s in
+all, and each of 100,000 about 20 s. To visit every part of a very wide type, loop over its `shape` instead.
+
 ## What's proved
+`stet prove` proves the rules below for every type. The lists after them say where the proofs stop, what's checked
+at run time, and what's only tested, by `stet test --scripts`.
+
 **Sizes and offsets**
 - Every part is aligned and lies inside the whole, however deeply it's nested.
 - Different fields of a record or a header, different items of an array, and anything inside them never overlap.
@@ -239,8 +294,8 @@ variant then hides its tag in the message, however deeply it's nested, and even 
 **Variants**
 - A variant that holds a case's tag and a valid payload reads back as that case. So a hidden tag never
   collides with a valid payload.
-- `write_case` stores a case's tag, and changes no other bytes. For the host, which is the case whose payload
-  hides the tag, it stores nothing, and you have to write a valid payload.
+- `write_case` stores a case's tag, and changes no other bytes. For the host it stores nothing, and you have
+  to write a valid payload.
 - `read_case` only gives a case whose tag is there, or the host if the number isn't reserved for the tag.
 - A tag overlaps no payload but its host's.
 - A tag is only hidden if `hide_tags` is on. One that isn't hidden comes first, numbers the cases from 0, and
@@ -277,9 +332,7 @@ variant then hides its tag in the message, however deeply it's nested, and even 
 - **A hidden tag is only safe from payloads that are valid.** A payload isn't valid if it holds a value that
   you called unused, or a variant whose tag stands for no case. It may then read as another case, with no error.
   What's inside a message's payload, or a message that has a fallback, doesn't count.
-- **They assume one byte order for a hidden tag and the payload that hides it.** If you wrap a big-endian
-  message in a variant and hide its tag, read and write that variant as big-endian too. Otherwise a valid
-  message may read as another case.
+- The proofs assume one byte order for a [hidden tag](#hidden-tags) and the payload that hides it.
 - They don't cover the code that writes your payloads.
 - They're about calls that return, so they don't rule out running out of stack or memory.
 - Those about `of` hold for any sizes, alignments and unused values, and whether or not your function can fail.
