@@ -110,6 +110,8 @@ pub fn of<P: Owned, E>(
       if count < 0 { fail refusal(:negative_count(count)) }
       item = of(item_type, describe, rules)
       proof array_shrinks(item.extent(), declared_extent(item_type, describe, rules), count, rules)
+
+      // The stride, which is the size of an array of one, doesn't grow either.
       proof array_shrinks(item.extent(), declared_extent(item_type, describe, rules), 1, rules)
       array_layout(item, count)
     }
