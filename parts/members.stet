@@ -22,7 +22,7 @@ inline fn lay_out_members<P: Owned, E>(
   for at, (name, type) in types {
     invariant are_laid_out(members, types, at, describe, rules) and are_names_of(names, members)
 
-    reserve_name(edit names, name)
+    add_unique_name(edit names, name)
     members.push(lay_out_member(name, type, describe, rules))
   }
 
@@ -65,7 +65,7 @@ fn lay_out_cases<P: Owned, E>(
       any i in 0..at { types[i].1 == seen }
     }
 
-    reserve_name(edit names, name)
+    add_unique_name(edit names, name)
     check_number(name, number, tag)
     if owners.put(number, name) is some(earlier) {
       fail refusal(:duplicate_number(earlier, name, number))
@@ -77,7 +77,7 @@ fn lay_out_cases<P: Owned, E>(
   cases
 }
 
-fn reserve_name(edit names: Set<Str>, name: Str) fails Error {
+fn add_unique_name(edit names: Set<Str>, name: Str) fails Error {
   from name
 
   if not names.add(name) { fail refusal(:duplicate_name(name)) }

@@ -75,7 +75,7 @@ inline fn lay_out_message<P: Owned, E>(
   spec type = message_type(field_types, tag_name, case_types, fallback_name)
   spec declared = declared_extent(type, describe, rules)
 
-  // These are the claims of `of`, but for its check of `max_size`.
+  // With its own check of `max_size`, these give `of` what it claims.
   claim if is_well_formed(type, describe) and fits_as_declared(type, describe, rules) { succeeds }
   claim if succeeds {
     if result is some(layout) {
